@@ -1,0 +1,54 @@
+// Directions on the floor, and arcs of them. They're whole numbers, so that whether a stand is just
+// in the frame or just out of it never depends on rounding.
+
+// Only the ratio of the two parts matters when a Vector is used as a direction.
+pub data Vector { east: Int, north: Int }
+
+// Positive if `to` is less than half a turn clockwise of `from`, negative if it's counterclockwise,
+// and zero if they're parallel.
+pub fn turn(from: Vector, to: Vector) -> i128 {
+  i128(from.north) * to.east - i128(from.east) * to.north
+}
+
+// The directions swept clockwise from `left` to `right`, which is less than half a turn.
+pub data Arc { left: Vector, right: Vector } where turn(left, right) > 0
+
+// The ray is in the arc, and not on its edge.
+pub spec fn Arc.surrounds(self, ray: Vector) -> Bool {
+  turn(@left, ray) > 0 and turn(ray, @right) > 0
+}
+
+// The ray is in the arc, or on its edge.
+pub fn Arc.touches(self, ray: Vector) -> Bool { turn(@left, ray) >= 0 and turn(ray, @right) >= 0 }
+
+pub fn Arc.contains(self, inner: Arc) -> Bool {
+  claim every ray: Vector {
+    if result and inner.surrounds(ray) { @surrounds(ray) }
+  }
+
+  @touches(inner.left) and @touches(inner.right)
+}
+
+// Arcs that only share an edge don't overlap.
+pub fn Arc.overlaps(self, other: Arc) -> Bool {
+  claim every ray: Vector {
+    if @surrounds(ray) and other.touches(ray) { result }
+  }
+
+  @continues_past(other.left) or other.continues_past(@left)
+}
+
+fn Arc.continues_past(self, ray: Vector) -> Bool { turn(@left, ray) >= 0 and turn(ray, @right) > 0 }
+
+// Cuts off the end of the arc that `cover` hides, and returns none if it hides it all. A cover that
+// reaches neither end takes nothing off.
+pub fn Arc.trimmed(self, cover: Arc) -> Arc? {
+  claim every ray: Vector {
+    if @surrounds(ray) and not cover.touches(ray) { result is some(rest) and rest.surrounds(ray) }
+  }
+
+  if cover.contains(self) { return none }
+  if cover.touches(@left) { return Arc { left: cover.right, right: @right } }
+  if cover.touches(@right) { return Arc { left: @left, right: cover.left } }
+  self
+}
