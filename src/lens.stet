@@ -1,0 +1,48 @@
+// A lens, and the frame that it sees when it's aimed.
+import ./angles { Arc, Vector, turn }
+
+type WrittenTerm = Decimal(2)
+
+// One side of a lens's ratio, in hundredths. The limit keeps the exact geometry within an Int.
+type Term = Int where 1 <= it <= 100_000
+
+// The picture is `width` across at `distance` from the camera.
+pub data Lens { width: Term, distance: Term }
+
+// Reads a ratio such as "36:50" or "24.89:35". A lone number, such as "0.72", is a ratio to 1.
+pub fn parse(text: Str) -> Lens? {
+  (before, after) = text.cut(':')
+  Lens { width: try parse_term(before), distance: try parse_term(after else "1") }
+}
+
+fn parse_term(text: Str) -> Term? { Term.of((try WrittenTerm.read(text)).units) }
+
+// Whether a ray is in the picture: it strays from the aim by less than half the picture's width.
+pub spec fn Lens.sees(self, aim: Vector, ray: Vector) -> Bool {
+  ahead = aim.east * ray.east + aim.north * ray.north
+  aside = aim.north * ray.east - aim.east * ray.north
+  -@width * ahead < 2 * @distance * aside < @width * ahead
+}
+
+pub type Aim = Vector where it.east != 0 or it.north != 0
+
+pub fn Lens.frame(self, aim: Aim) -> Arc {
+  claim every ray: Vector { result.surrounds(ray) == @sees(aim, ray) }
+
+  Arc { left: @half_frame_left_of(aim), right: @half_frame_right_of(aim) }
+}
+
+// Half a frame's angle has a rational tangent, so turning by it only lengthens the vector.
+pub fn Lens.half_frame_right_of(self, ray: Vector) -> Vector {
+  Vector {
+    east: 2 * @distance * ray.east + @width * ray.north,
+    north: 2 * @distance * ray.north - @width * ray.east,
+  }
+}
+
+pub fn Lens.half_frame_left_of(self, ray: Vector) -> Vector {
+  Vector {
+    east: 2 * @distance * ray.east - @width * ray.north,
+    north: 2 * @distance * ray.north + @width * ray.east,
+  }
+}
