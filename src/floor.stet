@@ -1,10 +1,15 @@
 // The floor plan: a grid of squares, and what's on each.
+import ./angles { Vector }
 
 // The center of a square. Columns run east and rows run south, and both count from 1.
 pub data Point { column: Size, row: Size }
 
 pub Point is Shown {
   fn text(self) -> Text { "{@column},{@row}" }
+}
+
+pub fn Point.toward(self, other: Point) -> Vector {
+  Vector { east: other.column - @column, north: @row - other.row }
 }
 
 pub data Actor { letter: Char, mark: Point }
