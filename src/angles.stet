@@ -10,6 +10,15 @@ pub fn turn(from: Vector, to: Vector) -> i128 {
   i128(from.north) * to.east - i128(from.east) * to.north
 }
 
+// Degrees clockwise from north, between -180 and 180. It's rounded, so no rule depends on it.
+pub fn Vector.bearing(self) -> F64 { F64(@east).atan2(F64(@north)).to_degrees() }
+
+// The smaller angle between two directions. It's rounded too.
+pub fn degrees_between(from: Vector, to: Vector) -> F64 {
+  along = F64(from.east) * F64(to.east) + F64(from.north) * F64(to.north)
+  F64(turn(from, to)).abs().atan2(along).to_degrees()
+}
+
 // The directions swept clockwise from `left` to `right`, which is less than half a turn.
 pub data Arc { left: Vector, right: Vector } where turn(left, right) > 0
 

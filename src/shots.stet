@@ -1,0 +1,117 @@
+// Seeks the aim for one shot from one point.
+import ./angles { Arc, Vector, degrees_between }
+import ./floor { Actor, Floor, Point }
+import ./lens { Aim, Lens }
+import ./sight { View }
+
+pub data Shot { name: Text, lens: Lens, actors: List<Actor> } where not actors.is_empty()
+
+// The camera can pan from `leftmost` to `rightmost` without spoiling the shot.
+pub data Setup { camera: Point, aim: Vector, leftmost: Vector, rightmost: Vector }
+
+pub fn Setup.pan_degrees(self) -> F64 { degrees_between(@leftmost, @rightmost) }
+
+// If a point has several faults, this gives the first of them.
+pub type Outcome = usable(Setup) | obstructed(Actor) | too_tight | shows_equipment
+
+// Each required actor is wholly in the picture and unobstructed, and no equipment is in it.
+pub spec fn Shot.works(self, room: Floor, camera: Point, aim: Vector) -> Bool {
+  (every actor in @actors {
+    sight.is_unobstructed(room, camera, actor.mark) and frames(@lens, camera, aim, actor.mark)
+  }) and every stand in room.stands { leaves_out(@lens, room.walls, camera, aim, stand) }
+}
+
+spec fn frames(optics: Lens, camera: Point, aim: Vector, mark: Point) -> Bool {
+  every ray: Vector {
+    if sight.enters(camera, ray, mark) { optics.sees(aim, ray) }
+  }
+}
+
+spec fn leaves_out(optics: Lens, walls: [Point], camera: Point, aim: Vector, stand: Point) -> Bool {
+  every ray: Vector {
+    not (optics.sees(aim, ray) and sight.reveals(walls, camera, ray, stand))
+  }
+}
+
+pub fn Shot.seek(self, view: View) -> Outcome {
+  claim if result is :usable(setup) {
+    setup.camera == view.camera
+      and @works(view.room, setup.camera, setup.aim)
+      and @works(view.room, setup.camera, setup.leftmost)
+      and @works(view.room, setup.camera, setup.rightmost)
+  }
+
+  if @actors.first_where(actor => not view.clear_marks.has(actor.mark)) is some(hidden) {
+    return :obstructed(hidden)
+  }
+
+  wanted = @actors.map(actor => sight.outline(view.camera, actor.mark))
+  framing = Framing { lens: @lens, wanted, unwanted: view.equipment }
+  leftmost = framing.leftmost_aim() else {
+    actors_alone = Framing { lens: @lens, wanted, unwanted: [] }
+    return if actors_alone.leftmost_aim() is none { :too_tight } else { :shows_equipment }
+  }
+
+  rightmost = framing.rightmost_aim() else panic("a range of aims has two ends")
+  :usable(Setup {
+    camera: view.camera,
+    aim: framing.central_aim(leftmost, rightmost),
+    leftmost,
+    rightmost,
+  })
+}
+
+// What has to be in the frame, and what has to be out of it.
+data Framing { lens: Lens, wanted: [Arc], unwanted: [Arc] }
+
+fn Framing.allows(self, aim: Aim) -> Bool {
+  frame = @lens.frame(aim)
+  @wanted.all(arc => frame.contains(arc)) and not @unwanted.any(arc => frame.overlaps(arc))
+}
+
+// A pan to the left has to stop when an actor gets to the frame's right edge, or equipment to its
+// left edge. So if any aim works, one of those does.
+fn Framing.leftmost_aim(self) -> Aim? {
+  claim if result is some(aim) { @allows(aim) }
+
+  stops = @wanted.map(arc => @lens.half_frame_left_of(arc.right))
+    + @unwanted.map(arc => @lens.half_frame_right_of(arc.right))
+  stops.first_where(aim => @allows(aim))
+}
+
+fn Framing.rightmost_aim(self) -> Aim? {
+  claim if result is some(aim) { @allows(aim) }
+
+  stops = @wanted.map(arc => @lens.half_frame_right_of(arc.left))
+    + @unwanted.map(arc => @lens.half_frame_left_of(arc.left))
+  stops.first_where(aim => @allows(aim))
+}
+
+// Aims this long are close enough together for any range that's a fifth of a degree or more.
+const longest_central_aim = 1000
+
+// A short aim in the middle third of the range, which a crew can count out in squares.
+fn Framing.central_aim(self, leftmost: Aim, rightmost: Aim) -> Aim {
+  claim result == leftmost or @allows(result)
+
+  spread = degrees_between(leftmost, rightmost)
+  middle = leftmost.bearing() + spread / 2.0
+  for squares in 1..=longest_central_aim {
+    aim = nearest_aim(middle, squares)
+    is_central = spread / 3.0 <= degrees_between(leftmost, aim) <= spread * 2.0 / 3.0
+    if is_central and @allows(aim) { return aim }
+  }
+
+  leftmost
+}
+
+// The aim nearest a bearing, of those whose longer part is this many squares.
+fn nearest_aim(bearing: F64, squares: Int) -> Aim {
+  east = bearing.to_radians().sin()
+  north = bearing.to_radians().cos()
+  scale = F64(squares) / max(east.abs(), north.abs())
+  Vector {
+    east: (east * scale).round().to_int() else panic("a bearing is finite"),
+    north: (north * scale).round().to_int() else panic("a bearing is finite"),
+  }
+}
