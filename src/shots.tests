@@ -1,4 +1,6 @@
-import ./helpers { at, floor_of }
+import random
+import ./helpers { at, floor_of, random_ratio, random_rows }
+import ./ray_caster { Panorama }
 
 // Seeks a shot of everyone on the floor.
 fn outcome(ratio: Str, camera: Point, rows: [Str]) -> Outcome {
@@ -34,4 +36,30 @@ test "no lens sees both ways at once" {
 
 test "an obstructed actor is named" {
   expect outcome("2:1", at(1, 1), ["..AB"]) == :obstructed(Actor { letter: 'B', mark: at(4, 1) })
+}
+
+test "the aims that are found are just those that a ray caster accepts" (seed: u64) {
+  var rng = random.new(seed)
+  rows = random_rows(edit rng)
+  (width, distance) = random_ratio(edit rng)
+  letters = "ABC"[..1 + rng.below(3)]
+  room = floor_of(rows.map(row => row[..]))
+  actors = room.actors.filter(actor => letters.contains("{actor.letter}"))
+  shot = Shot { name: "test", lens: Lens { width, distance }, actors }
+  half_lens = ray_caster.half_angle(width, distance)
+
+  for camera in room.free {
+    panorama = Panorama(rows, camera.column, camera.row)
+    found = shot.seek(View(room, camera))
+    for bearing in panorama.bearings_to_try(half_lens) {
+      is_offered = found is :usable(setup) and pans_through(setup, bearing)
+      expect is_offered == panorama.works(letters, half_lens, bearing)
+    }
+  }
+}
+
+fn pans_through(setup: Setup, bearing: F64) -> Bool {
+  half_pan = setup.pan_degrees() / 2.0
+  off_center = ray_caster.degrees_apart(setup.leftmost.bearing() + half_pan, bearing)
+  off_center < half_pan + ray_caster.tolerance
 }
