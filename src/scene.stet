@@ -1,0 +1,117 @@
+// Reads a scene: a floor plan, and then the shots and conversations. README.md has the format.
+import ./axis { Axis, Side }
+import ./floor { Actor, Floor }
+import ./lens
+import ./shots { Shot }
+
+// `side` is none if the scene leaves the choice to the program.
+pub data Conversation { name: Text, line: Axis, side: Side? }
+
+// The shots of one conversation, or those that belong to none.
+pub data Sequence { conversation: Conversation?, shots: List<Shot> = [] }
+
+pub data Scene { room: Floor = Floor {}, sequences: List<Sequence> = [] }
+
+// `line_number` is none if the mistake isn't on any one line.
+pub data InvalidScene { line_number: Int?, message: Text }
+
+type InvalidLine { message: Text }
+
+pub fn parse(text: Str) -> Scene {
+  var scene = Scene {}
+  for index, line in text.trim_prefix("\u{feff}").lines() {
+    (content, _) = line.cut_text("//")
+    scene.add_line(content.trim_end()) catch e {
+      fail InvalidScene { line_number: index + 1, message: e.message }
+    }
+  }
+
+  if scene.missing_part() is some(message) { fail InvalidScene { line_number: none, message } }
+  scene
+}
+
+fn Scene.missing_part(self) -> Text? {
+  if @room.rows.is_empty() { return "the scene has no floor plan" }
+  if @sequences.is_empty() { return "the scene has no shots" }
+  for sequence in @sequences {
+    if sequence.shots.is_empty() and sequence.conversation is some(conversation) {
+      return "conversation {conversation.name} has no shots below it"
+    }
+  }
+
+  none
+}
+
+fn Scene.add_line(edit self, line: Str) {
+  words = line.words().list()
+  match words {
+    [] => {}
+    ["shot", ..] => @add_shot(words[1..])
+    ["conversation", ..] => @add_conversation(words[1..])
+    _ if @sequences.is_empty() and words[0][0] is not 'a'..='z' => {
+      @room.add_row(line) catch e { fail InvalidLine { message: e.message() } }
+    }
+    else => fail InvalidLine { message: "expected 'shot' or 'conversation'" }
+  }
+}
+
+fn Scene.add_shot(edit self, words: [Str]) {
+  [name, ratio, _, ..] = words
+    else fail InvalidLine { message: "expected shot NAME RATIO ACTOR..." }
+  if @sequences.any(sequence => sequence.shots.any(shot => shot.name == name)) {
+    fail InvalidLine { message: "there's already a shot named {name}" }
+  }
+
+  optics = lens.parse(ratio) else fail InvalidLine {
+    message: "'{ratio}' isn't a ratio such as 36:50, of numbers from 0.01 to 1000 with two decimals at most",
+  }
+
+  var actors = List<Actor>()
+  for letter in words[2..] {
+    actor = @actor(letter)
+    if actors.has(actor) {
+      fail InvalidLine { message: "actor {letter} is listed twice" }
+    }
+
+    actors.push(actor)
+  }
+
+  if @sequences.is_empty() { @sequences.push(Sequence { conversation: none }) }
+  @sequences[@sequences.size - 1].shots.push(Shot { name: printable(name), lens: optics, actors })
+}
+
+fn Scene.add_conversation(edit self, words: [Str]) {
+  side: Side? = match words {
+    [_, _, _] => none
+    [_, _, _, "left"] => :left
+    [_, _, _, "right"] => :right
+    else => fail InvalidLine { message: "expected conversation NAME SPEAKER SPEAKER [left|right]" }
+  }
+
+  // Two halves of one conversation could otherwise be given different sides.
+  name = printable(words[0])
+  if @sequences.any(sequence => sequence.conversation is some(other) and other.name == name) {
+    fail InvalidLine { message: "there's already a conversation named {name}" }
+  }
+
+  (from, to) = (@actor(words[1]), @actor(words[2]))
+  if from.mark == to.mark {
+    fail InvalidLine { message: "the two speakers must be different" }
+  }
+
+  @sequences.push(Sequence { conversation: Conversation { name, line: Axis { from, to }, side } })
+}
+
+fn Scene.actor(self, letter: Str) -> Actor {
+  @room.actors.first_where(actor => "{actor.letter}" == letter)
+    else fail InvalidLine { message: "there's no actor '{letter}' on the floor plan" }
+}
+
+// Names are printed in the report, where a control character could redraw a map.
+fn printable(name: Str) -> Str {
+  if name.chars.any(character => character.is_unsafe_to_print()) {
+    fail InvalidLine { message: "a name can't have control characters" }
+  }
+
+  name
+}

@@ -1,0 +1,63 @@
+test "a shot belongs to the conversation above it, if there is one" {
+  text = """
+    A.B.C
+
+    shot wide 3:2 A B C
+    conversation first A B
+    shot ann 1 A
+    shot ben 1 B
+    conversation second C A right
+    shot cy 1 C
+    """
+  [alone, first, second] = parse(text).sequences else panic("there are three sequences")
+  expect alone.conversation is none and alone.shots[0].actors.size == 3
+  expect first.shots.map(shot => shot.name) == ["ann", "ben"]
+  expect first.conversation is some(open) and open.side is none
+  expect second.conversation is some(fixed)
+    and fixed.side == :right
+    and fixed.line.from.letter == 'C'
+}
+
+test "comments, indented shots, CR LF and a byte-order mark change nothing" {
+  expect parse("\u{feff}// Hall\r\nA.. // door\r\n\r\n\tshot  a 1 A // close\r\n")
+    == parse("A..\nshot a 1 A")
+}
+
+fn mistake(text: Str) -> Text {
+  _ = parse(text) catch e {
+    return if e.line_number is some(number) { "{number}: {e.message}" } else { e.message }
+  }
+
+  "accepted"
+}
+
+test "a scene that lacks a part is refused" {
+  expect mistake("") == "the scene has no floor plan"
+  expect mistake("A.B") == "the scene has no shots"
+  expect mistake("A.B\nshot a 1 A\nconversation c A B") == "conversation c has no shots below it"
+}
+
+test "a mistake in the floor plan is reported with its line" {
+  expect mistake("A.B\n..") == "2: this row should have 3 squares, like the first"
+  expect mistake("A.B\n ..") == "2: ' ' isn't a square: use . # = * or a capital letter"
+  expect mistake("A.A") == "1: actor A has a mark already"
+  expect mistake("A.B\nshot a 1 A\n..*") == "3: expected 'shot' or 'conversation'"
+}
+
+test "a mistake in a shot is reported with its line" {
+  expect mistake("A.B\nshoot a 1 A") == "2: expected 'shot' or 'conversation'"
+  expect mistake("A.B\nshot a 1") == "2: expected shot NAME RATIO ACTOR..."
+  expect mistake("A.B\nshot a 50mm A").starts_with("2: '50mm' isn't a ratio")
+  expect mistake("A.B\nshot a 1 C") == "2: there's no actor 'C' on the floor plan"
+  expect mistake("A.B\nshot a 1 A A") == "2: actor A is listed twice"
+  expect mistake("A.B\nshot a\u{1b} 1 A") == "2: a name can't have control characters"
+  expect mistake("A.B\nshot a 1 A\nshot a 1 B") == "3: there's already a shot named a"
+}
+
+test "a mistake in a conversation is reported with its line" {
+  expect mistake("A.B.C\nconversation c {each("A", "A B C", "A B north")}")
+    == "2: expected conversation NAME SPEAKER SPEAKER [left|right]"
+  expect mistake("A.B\nconversation c A A") == "2: the two speakers must be different"
+  expect mistake("A.B\nconversation c A B\nconversation c A B")
+    == "3: there's already a conversation named c"
+}
