@@ -1,0 +1,95 @@
+// Groups the shots that can be taken without moving the camera.
+import ./coverage { Coverage }
+import ./floor { Point }
+import ./shots { Setup, Shot }
+
+pub data Placement { shot: Shot, setup: Setup }
+pub data Spot { camera: Point, placements: List<Placement> }
+
+pub spec fn is_offered(coverages: [Coverage], placement: Placement) -> Bool {
+  any found in coverages {
+    found.shot == placement.shot and found.setups.has(placement.setup)
+  }
+}
+
+pub spec fn times_placed(chosen: [Spot], shot: Shot) -> Int {
+  chosen.sum(spot => spot.placements.count(placement => placement.shot == shot))
+}
+
+pub spec fn times_possible(coverages: [Coverage], shot: Shot) -> Int {
+  coverages.count(found => found.shot == shot and found.setups.size > 0)
+}
+
+// Takes the point that serves the most shots, and repeats that for the shots that are left.
+pub fn group(coverages: [Coverage]) -> List<Spot> {
+  claim every spot in result { is_valid(coverages, spot) }
+  claim every shot: Shot {
+    times_placed(result, shot) == times_possible(coverages, shot)
+  }
+
+  var chosen = List<Spot>(), waiting = copy coverages
+  while waiting.any(found => found.is_possible()) {
+    invariant every found in waiting { coverages.has(found) }
+    invariant every spot in chosen { is_valid(coverages, spot) }
+    invariant every shot: Shot {
+      times_placed(chosen, shot) + times_possible(waiting, shot) == times_possible(coverages, shot)
+    }
+
+    (spot, left_over) = shoot_from(best_point(waiting), waiting)
+    chosen.push(spot)
+    waiting = left_over
+  }
+
+  chosen
+}
+
+// Each of the spot's shots has one of its own setups, at that spot.
+pub spec fn is_valid(coverages: [Coverage], spot: Spot) -> Bool {
+  every placement in spot.placements {
+    placement.setup.camera == spot.camera and is_offered(coverages, placement)
+  }
+}
+
+// Returns the shots that can be taken from a point, and those that are left over.
+fn shoot_from(camera: Point, waiting: [Coverage]) -> (Spot, List<Coverage>) {
+  claim is_valid(waiting, result.0)
+  claim every found in result.1 { waiting.has(found) }
+  claim every shot: Shot {
+    result.0.placements.count(placement => placement.shot == shot) + times_possible(result.1, shot)
+      == times_possible(waiting, shot)
+  }
+
+  var placements = List<Placement>(), left_over = List<Coverage>()
+  for index, found in waiting {
+    invariant every shot: Shot {
+      placements.count(placement => placement.shot == shot) + times_possible(left_over, shot)
+        == times_possible(waiting[..index], shot)
+    }
+
+    match found.setups.first_where(setup => setup.camera == camera) {
+      some(setup) => placements.push(Placement { shot: found.shot, setup })
+      none => left_over.push(found)
+    }
+  }
+
+  (Spot { camera, placements }, left_over)
+}
+
+data Merit { shot_count: Int = 0, least_pan: F64 = 180.0 }
+
+// Of the points that serve the most shots, the one whose tightest shot has the most room to pan.
+fn best_point(waiting: [Coverage]) -> Point {
+  var merits = Map<Point, Merit>()
+  for found in waiting {
+    for setup in found.setups {
+      edit merit = merits.get_or_insert(setup.camera, Merit {})
+      merit.shot_count += 1
+      merit.least_pan = min(merit.least_pan, setup.pan_degrees())
+    }
+  }
+
+  points = merits.entry_list()
+  best = points.max_by(point => (point.value.shot_count, point.value.least_pan))
+    else panic("a waiting shot has a position")
+  best.key
+}

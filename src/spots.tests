@@ -1,0 +1,42 @@
+import ./angles { Vector }
+import ./floor { Actor }
+import ./helpers { at }
+import ./lens { Lens }
+
+// A shot that works from these columns of row 1. The further east, the more room it has to pan.
+fn usable_from(name: Str, columns: [Size]) -> Coverage {
+  actor = Actor { letter: 'A', mark: at(1, 2) }
+  north = Vector { east: 0, north: 1 }
+  Coverage {
+    shot: Shot { name, lens: Lens { width: 1, distance: 1 }, actors: [actor] },
+    setups: columns.map(column => Setup {
+      camera: at(column, 1),
+      aim: north,
+      leftmost: north,
+      rightmost: Vector { east: column, north: 1 },
+    }),
+  }
+}
+
+fn grouped(coverages: [Coverage]) -> List<Text> {
+  group(coverages)
+    .map(spot => "{spot.camera} {spot.placements.map(placed => placed.shot.name).join("")}")
+}
+
+test "the point that serves the most shots comes first" {
+  expect grouped([
+    usable_from("a", [5]),
+    usable_from("b", [1, 5]),
+    usable_from("c", [1, 2]),
+    usable_from("d", [1]),
+  ]) == ["1,1 bcd", "5,1 a"]
+}
+
+test "room to pan settles a tie" {
+  expect grouped([usable_from("a", [1, 3, 2]), usable_from("b", [1, 2, 3, 4])]) == ["3,1 ab"]
+}
+
+test "a shot with no position is in no group" {
+  expect grouped([]) == []
+  expect grouped([usable_from("a", []), usable_from("b", [2])]) == ["2,1 b"]
+}
