@@ -10,17 +10,21 @@ pub data Coverage {
   across_the_line: List<Point> = [],  // These would work, if they weren't on the wrong side.
 }
 
-pub spec fn is_sound(room: Floor, shot: Shot, setup: Setup) -> Bool {
+// There's a coverage for each shot, and all its setups are on free floor and work.
+pub spec fn are_sound(room: Floor, wanted: [Shot], coverages: [Coverage]) -> Bool {
+  coverages.size == wanted.size and every index, found in coverages {
+    found.shot == wanted[index]
+      and every setup in found.setups { is_sound(room, found.shot, setup) }
+  }
+}
+
+spec fn is_sound(room: Floor, shot: Shot, setup: Setup) -> Bool {
   room.free.has(setup.camera) and shot.works(room, setup.camera, setup.aim)
 }
 
 // Tries each shot from each free point.
 pub fn survey(room: Floor, wanted: [Shot]) -> List<Coverage> {
-  claim result.size == wanted.size
-  claim every index, found in result { found.shot == wanted[index] }
-  claim every found in result {
-    every setup in found.setups { is_sound(room, found.shot, setup) }
-  }
+  claim are_sound(room, wanted, result)
 
   views = room.free.map(camera => View(room, camera))
   wanted.map(shot => Coverage { shot, setups: usable_setups(shot, views) })

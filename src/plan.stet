@@ -1,0 +1,97 @@
+// Plans a scene: a side for each conversation, positions for each shot, and spots for the camera.
+import ./axis { Axis, Half, Side }
+import ./coverage { Coverage }
+import ./floor { Floor }
+import ./scene { Conversation, Scene, Sequence }
+import ./shots { Shot }
+import ./spots { Spot }
+
+// The half of the floor that a named conversation is shot from.
+pub data Staging { name: Text, half: Half }
+
+// The plan for one of the scene's sequences.
+pub data Section { staging: Staging?, coverages: List<Coverage> }
+
+pub data Plan { sections: List<Section>, spots: List<Spot> }
+
+pub fn make(given: Scene) -> Plan {
+  claim result.sections.size == given.sequences.size
+  claim every index, section in result.sections {
+    serves(section, given.sequences[index], given.room)
+  }
+
+  // The spots use only those setups, and each shot that has one is placed once.
+  claim every spot in result.spots { spots.is_valid(all_coverages(result.sections), spot) }
+  claim every shot: Shot {
+    spots.times_placed(result.spots, shot)
+      == spots.times_possible(all_coverages(result.sections), shot)
+  }
+
+  sections = given.sequences.map(sequence => plan_sequence(sequence, given.room))
+  Plan { sections, spots: spots.group(sections.flat_map(section => section.coverages)) }
+}
+
+pub fn Plan.is_complete(self) -> Bool {
+  @sections.all(section => section.coverages.all(found => found.is_possible()))
+}
+
+spec fn all_coverages(sections: [Section]) -> [Coverage] {
+  sections.flat_map(section => section.coverages)
+}
+
+// The section has the sequence's shots, all its setups work, and a conversation keeps to one side.
+spec fn serves(section: Section, sequence: Sequence, room: Floor) -> Bool {
+  coverage.are_sound(room, sequence.shots, section.coverages)
+    and if sequence.conversation is some(conversation) {
+      is_staged(section, conversation)
+    } else {
+      true
+    }
+}
+
+spec fn is_staged(section: Section, conversation: Conversation) -> Bool {
+  uses_left = reaches(section, conversation.line, :left)
+  uses_right = reaches(section, conversation.line, :right)
+  match conversation.side {
+    none => not (uses_left and uses_right)
+    some(:left) => not uses_right
+    some(:right) => not uses_left
+  }
+}
+
+spec fn reaches(section: Section, line: Axis, side: Side) -> Bool {
+  any found in section.coverages {
+    any setup in found.setups {
+      if side == :left { line.area(setup.camera) < 0 } else { line.area(setup.camera) > 0 }
+    }
+  }
+}
+
+fn plan_sequence(sequence: Sequence, room: Floor) -> Section {
+  claim serves(result, sequence, room)
+
+  anywhere = coverage.survey(room, sequence.shots)
+  conversation = sequence.conversation else return Section { staging: none, coverages: anywhere }
+  if conversation.side is some(side) { return staged(conversation, side, anywhere) }
+
+  left = staged(conversation, :left, anywhere)
+  right = staged(conversation, :right, anywhere)
+  if right.merit() > left.merit() { right } else { left }
+}
+
+fn staged(conversation: Conversation, side: Side, anywhere: [Coverage]) -> Section {
+  half = Half { line: conversation.line, side }
+  Section {
+    staging: Staging { name: conversation.name, half },
+    coverages: anywhere.map(found => found.kept_to(half)),
+  }
+}
+
+// The better side allows more shots, or else needs fewer spots, or else has more positions.
+fn Section.merit(self) -> (Int, Int, Int) {
+  (
+    @coverages.count(found => found.is_possible()),
+    -spots.group(@coverages).size,
+    @coverages.sum(found => found.setups.size),
+  )
+}
