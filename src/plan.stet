@@ -35,6 +35,11 @@ pub fn Plan.is_complete(self) -> Bool {
   @sections.all(section => section.coverages.all(found => found.is_possible()))
 }
 
+pub fn Plan.section_of(self, shot: Shot) -> read Section {
+  @sections.first_where(section => section.coverages.any(found => found.shot == shot))
+    else panic("the shot is one of the plan's")
+}
+
 spec fn all_coverages(sections: [Section]) -> [Coverage] {
   sections.flat_map(section => section.coverages)
 }

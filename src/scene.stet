@@ -15,6 +15,10 @@ pub data Scene { room: Floor = Floor {}, sequences: List<Sequence> = [] }
 // `line_number` is none if the mistake isn't on any one line.
 pub data InvalidScene { line_number: Int?, message: Text }
 
+pub fn InvalidScene.with_line(self) -> Text {
+  if @line_number is some(number) { "line {number}: {@message}" } else { @message }
+}
+
 type InvalidLine { message: Text }
 
 pub fn parse(text: Str) -> Scene {

@@ -1,0 +1,86 @@
+// Puts a plan into words for the crew.
+import unicode
+import ./angles { Vector }
+import ./coverage { Coverage }
+import ./floor { Floor, Point }
+import ./maps
+import ./plan { Plan, Section, Staging }
+import ./shots { Setup, Shot }
+import ./spots { Spot }
+
+// A map for each shot, and then the spots.
+pub fn whole(room: Floor, planned: Plan) -> Text {
+  var paragraphs: List<Text> = [maps.legend], impossible = List<Text>()
+  for section in planned.sections {
+    if section.staging is some(staging) { paragraphs.push(conversation_heading(staging)) }
+    for found in section.coverages {
+      map = maps.of_positions(room, found, section.staging?.half.line)
+      paragraphs.push("{shot_heading(found)}\n{map}")
+      if not found.is_possible() { impossible.push(found.shot.name) }
+    }
+  }
+
+  if not planned.spots.is_empty() {
+    paragraphs.push("Camera spots\n{maps.of_spots(room, planned.spots)}")
+  }
+
+  for index, spot in planned.spots { paragraphs.push(spot_list(index + 1, spot, planned)) }
+  if not impossible.is_empty() { paragraphs.push("No position for: {impossible.join(", ")}") }
+  paragraphs.join("\n\n")
+}
+
+fn conversation_heading(staging: Staging) -> Text {
+  (from, to) = (staging.half.line.from.letter, staging.half.line.to.letter)
+  "Conversation {staging.name}: keep to {from}'s {staging.half.side}, as {from} faces {to}"
+}
+
+fn shot_heading(found: Coverage) -> Text {
+  letters = found.shot.actors.map(actor => "{actor.letter}").join(" ")
+  "Shot {found.shot.name} ({letters}): {found.setups.size.with_noun("position", "positions")}"
+}
+
+fn spot_list(number: Int, spot: Spot, planned: Plan) -> Text {
+  rows = spot.placements.map(placed => {
+    shot_row(placed.shot, planned.section_of(placed.shot), spot.camera, instructions(placed.setup))
+  })
+
+  "Spot {number} at {spot.camera}\n{aligned(rows)}"
+}
+
+fn shot_row(shot: Shot, section: Section, camera: Point, remark: Str) -> List<Text> {
+  side = if section.staging is some(staging) { staging.half.line.label(camera) } else { "-" }
+  ["  {shot.name}", side, remark]
+}
+
+fn aligned(rows: [List<Text>]) -> Text { unicode.format_table(rows, []).trim_end() }
+
+fn instructions(setup: Setup) -> Text { "aim {direction(setup.aim)} ({pan_range(setup)})" }
+
+// An aim is printed exactly, since a rounded bearing could bring a stand into the frame.
+fn direction(aim: Vector) -> Text {
+  divisor = aim.east.abs().gcd(aim.north.abs())
+  (east, north) = (aim.east / divisor, aim.north / divisor)
+  var parts = List<Text>()
+  if east != 0 {
+    parts.push(if east > 0 { "{east} east" } else { "{-east} west" })
+  }
+
+  if north != 0 {
+    parts.push(if north > 0 { "{north} north" } else { "{-north} south" })
+  }
+
+  parts.join(", ")
+}
+
+// Both ends are rounded inward, so that each bearing that's printed works.
+fn pan_range(setup: Setup) -> Text {
+  start = setup.leftmost.bearing()
+  first = (10.0 * start).ceil()
+  last = (10.0 * (start + setup.pan_degrees())).floor()
+  if first >= last { "no room to pan" } else { "pan {compass(first)} to {compass(last)}" }
+}
+
+fn compass(tenths: F64) -> Text {
+  on_dial = (tenths.to_int() else panic("a bearing is finite")).floor_mod(3600)
+  "{on_dial / 10}.{on_dial % 10}°"
+}
