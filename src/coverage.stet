@@ -52,4 +52,8 @@ pub fn Coverage.kept_to(self, half: Half) -> Coverage {
   }
 }
 
+pub fn Coverage.setup_at(self, camera: Point) -> Setup? {
+  @setups.first_where(setup => setup.camera == camera)
+}
+
 pub fn Coverage.is_possible(self) -> Bool { not @setups.is_empty() }

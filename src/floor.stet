@@ -8,6 +8,15 @@ pub Point is Shown {
   fn text(self) -> Text { "{@column},{@row}" }
 }
 
+pub Point is FromText {
+  misfit = "must be a column and a row, as in 4,6"
+
+  fn read(text: Str) -> Point? {
+    (column, some(row)) = text.cut(',') else return none
+    Point { column: try Size.of(try column.to_int()), row: try Size.of(try row.to_int()) }
+  }
+}
+
 pub fn Point.toward(self, other: Point) -> Vector {
   Vector { east: other.column - @column, north: @row - other.row }
 }

@@ -1,9 +1,10 @@
-// camera-spots SCENE
+// camera-spots SCENE [--at COLUMN,ROW]
 //
 // Exits with 1 if some shot has no position, and with 2 if the scene or the command line is wrong.
 import cli
 import io
 import system
+import ./floor { Point }
 import ./plan
 import ./report
 import ./scene { InvalidScene, Scene }
@@ -11,9 +12,10 @@ import ./scene { InvalidScene, Scene }
 // Maps where the camera can stand for each shot of a scene, and groups the shots that share a spot.
 data Options {
   scene: cli.FileOrDash,  // the floor plan and the shots, or - for standard input
+  at: Point?,             // give each shot's aim from this one point, or why it has none
 }
 
-Options is cli.Cli { scene as "SCENE" }
+Options is cli.Cli { scene as "SCENE", at as "--at COLUMN,ROW" }
 
 fn read_scene(file: cli.FileOrDash) -> Scene {
   contents = io.reader_or_stdin(file.path()).read_all()
@@ -35,7 +37,15 @@ fn main() -> u8 {
     }
   }
 
+  if options.at is some(camera) and not given.room.free.has(camera) {
+    return refuse("{camera} isn't a free point of the floor")
+  }
+
   planned = plan.make(given)
-  Console.print(report.whole(given.room, planned))
+  Console.print(match options.at {
+    some(camera) => report.one_point(given.room, planned, camera)
+    none => report.whole(given.room, planned)
+  })
+
   if planned.is_complete() { 0 } else { 1 }
 }

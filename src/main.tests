@@ -98,6 +98,35 @@ test "a scene that can't be read is refused" with scenarios {
   })
 }
 
+test "--at gives each shot's aim, or the reason that it has none" with scenarios {
+  with_tool(() => {
+    expect run_command("hallway --at 2,1").stdout.lines() == [
+      "From 2,1",
+      "  wide  -     aim 3 east, 10 south (pan 161.6° to 164.7°)",
+      "  ann   left  no: the lens is too narrow",
+      "  ben   left  aim 11 east, 8 south (pan 124.7° to 127.8°)",
+      "  both  left  no: the lens is too narrow",
+    ]
+    expect run_command("hallway --at 3,3").stdout.contains("ann   right  no: across the line")
+    expect run_command("hallway --at 3,3").stdout.contains("ben   right  no: equipment would be")
+    expect run_command("hallway --at 1,2").stdout.contains("ben   neutral  no: B is obstructed")
+  })
+}
+
+test "--at needs a free point" with scenarios {
+  with_tool(() => {
+    for point in ["2,2", "6,1", "6,2", "0,0", "7,1"] {
+      expect run_command("hallway --at {point}")
+        == refusal("{point} isn't a free point of the floor")
+    }
+
+    for point in ["2", "2,", "1,-1", "1,1,1"] {
+      ran = run_command("hallway --at {point}")
+      expect ran.exit_code == 2 and ran.stderr.contains("must be a column and a row")
+    }
+  })
+}
+
 test "a damaged scene is refused or planned, and never panics" (position: u16, new_byte: u8?) {
   var input = copy hallway.bytes
   index = Int(position) % input.size

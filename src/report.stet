@@ -6,6 +6,7 @@ import ./floor { Floor, Point }
 import ./maps
 import ./plan { Plan, Section, Staging }
 import ./shots { Setup, Shot }
+import ./sight { View }
 import ./spots { Spot }
 
 // A map for each shot, and then the spots.
@@ -27,6 +28,32 @@ pub fn whole(room: Floor, planned: Plan) -> Text {
   for index, spot in planned.spots { paragraphs.push(spot_list(index + 1, spot, planned)) }
   if not impossible.is_empty() { paragraphs.push("No position for: {impossible.join(", ")}") }
   paragraphs.join("\n\n")
+}
+
+// Each shot's aim from a free point, or why it has none.
+pub fn one_point(room: Floor, planned: Plan, camera: Point) -> Text {
+  require room.free.has(camera)
+
+  view = View(room, camera)
+  var rows = List<List<Text>>()
+  for section in planned.sections {
+    for found in section.coverages {
+      rows.push(shot_row(found.shot, section, camera, verdict(found, view)))
+    }
+  }
+
+  "From {camera}\n{aligned(rows)}"
+}
+
+// An aim only ever comes from the plan, so this offers nothing that the maps don't.
+fn verdict(found: Coverage, view: View) -> Text {
+  if found.setup_at(view.camera) is some(setup) { return instructions(setup) }
+  match found.shot.seek(view) {
+    :usable(_) => "no: across the line"
+    :obstructed(actor) => "no: {actor.letter} is obstructed"
+    :too_tight => "no: the lens is too narrow"
+    :shows_equipment => "no: equipment would be in view"
+  }
 }
 
 fn conversation_heading(staging: Staging) -> Text {

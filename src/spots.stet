@@ -66,7 +66,7 @@ fn shoot_from(camera: Point, waiting: [Coverage]) -> (Spot, List<Coverage>) {
         == times_possible(waiting[..index], shot)
     }
 
-    match found.setups.first_where(setup => setup.camera == camera) {
+    match found.setup_at(camera) {
       some(setup) => placements.push(Placement { shot: found.shot, setup })
       none => left_over.push(found)
     }
