@@ -1,0 +1,38 @@
+#!/bin/sh
+# Runs the built program, $PROGRAM, on floors far larger than a cramped location.
+set -eu
+
+# A stage of 100 by 100 squares, with a row of stands and 40 shots.
+awk 'BEGIN {
+  for (row = 1; row <= 100; row++) {
+    for (column = 1; column <= 100; column++) {
+      square = "."
+      if (row == 80 && column % 5 == 0) square = "*"
+      if (row == 30 && column == 45) square = "A"
+      if (row == 32 && column == 52) square = "B"
+      if (row == 1 || row == 100 || column == 1 || column == 100) square = "#"
+      printf "%s", square
+    }
+    print ""
+  }
+  print "conversation talk A B"
+  for (shot = 1; shot <= 40; shot++) print "shot s" shot, "36:" 14 + 3 * shot, (shot % 2 ? "A" : "A B")
+}' > stage
+"$PROGRAM" stage > out
+test "$(grep -c ' aim ' out)" = 40
+
+# The longest sight lines and the most extreme lenses make the largest numbers.
+awk 'BEGIN {
+  printf "A"
+  for (column = 2; column <= 100000; column++) printf "."
+  print "\nshot narrow 0.01:1000 A\nshot normal 1000:999.99 A\nshot wide 1000:0.01 A"
+}' > corridor
+code=0
+"$PROGRAM" corridor --at 100000,1 > out || code=$?
+test "$code" = 1
+diff - out <<'END'
+From 100000,1
+  narrow  -  no: the lens is too narrow
+  normal  -  aim 1 west (pan 243.5° to 296.5°)
+  wide    -  aim 1 west (pan 180.1° to 359.9°)
+END
