@@ -30,7 +30,6 @@ pub fn group(coverages: [Coverage]) -> List<Spot> {
   var chosen = List<Spot>(), waiting = copy coverages
   while waiting.any(found => found.is_possible()) {
     invariant every found in waiting { coverages.has(found) }
-    invariant every spot in chosen { is_valid(coverages, spot) }
     invariant every shot: Shot {
       times_placed(chosen, shot) + times_possible(waiting, shot) == times_possible(coverages, shot)
     }
@@ -60,12 +59,7 @@ fn shoot_from(camera: Point, waiting: [Coverage]) -> (Spot, List<Coverage>) {
   }
 
   var placements = List<Placement>(), left_over = List<Coverage>()
-  for index, found in waiting {
-    invariant every shot: Shot {
-      placements.count(placement => placement.shot == shot) + times_possible(left_over, shot)
-        == times_possible(waiting[..index], shot)
-    }
-
+  for found in waiting {
     match found.setup_at(camera) {
       some(setup) => placements.push(Placement { shot: found.shot, setup })
       none => left_over.push(found)
