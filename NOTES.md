@@ -26,3 +26,20 @@ The spec leaves these open. Each says what the program does today.
 5. The camera is only put on free floor.
 6. If some aim works from a free point on an allowed side, that point is on the map.
 7. Every shot that can be taken is in exactly one group, at a spot from which it works.
+
+## Other rules
+
+- An actor may touch the frame's edge from inside, and a stand may touch it from outside.
+- Nothing shows between two walls that meet at a corner. Beyond the plan's edge there's nothing.
+- The program picks the side that allows more of a conversation's shots, then the one that needs
+  fewer spots for them, then the one with more positions, and then the left.
+- A shot that only works from across the line is reported as having no position.
+- Of the points that serve equally many shots, the spot is the one whose tightest shot has the most
+  room to pan. A spot may serve shots from several conversations.
+- The aim is in the middle third of the pan. If the pan is under a fifth of a degree, it may be at the
+  left end. A pan's ends are rounded inward to a tenth of a degree.
+- A name is one word. No two shots share one, and no two conversations do.
+- The floor plan's rows are equally long and not indented. `//` begins a comment on any line.
+- A scene with no shots is refused, and so is a conversation with none.
+- `--at` gives the first reason that applies: an obstructed actor, too narrow a lens, equipment in
+  view, and then the line. Its exit code is still about the whole scene.
