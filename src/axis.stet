@@ -27,6 +27,8 @@ pub fn Axis.side_of(self, point: Point) -> Side? {
 
 pub fn Axis.label(self, point: Point) -> Str {
   claim (result == "neutral") == (@area(point) == 0)
+  claim (result == "left") == (@area(point) < 0)
+  claim (result == "right") == (@area(point) > 0)
 
   match @side_of(point) {
     none => "neutral"

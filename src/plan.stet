@@ -48,13 +48,25 @@ spec fn all_coverages(sections: [Section]) -> [Coverage] {
 spec fn serves(section: Section, sequence: Sequence, room: Floor) -> Bool {
   coverage.are_sound(room, sequence.shots, section.coverages)
     and if sequence.conversation is some(conversation) {
-      is_staged(section, conversation)
+      keeps_to_one_side(section, conversation) and is_staged(section, conversation)
     } else {
-      true
+      section.staging is none
     }
 }
 
+// The report's heading, side labels and neutral marks all come from the staging. So it has to be
+// this conversation's, and name the half that the setups are in.
 spec fn is_staged(section: Section, conversation: Conversation) -> Bool {
+  staging = section.staging else return false
+  staging.name == conversation.name
+    and staging.half.line == conversation.line
+    and (conversation.side is none or conversation.side == staging.half.side)
+    and every found in section.coverages {
+      every setup in found.setups { staging.half.has(setup.camera) }
+    }
+}
+
+spec fn keeps_to_one_side(section: Section, conversation: Conversation) -> Bool {
   uses_left = reaches(section, conversation.line, :left)
   uses_right = reaches(section, conversation.line, :right)
   match conversation.side {
