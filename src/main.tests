@@ -1,5 +1,8 @@
 // These tests run the real main on a simulated machine.
+import random
 import server/scenarios { CommandResult, run_command, write_file }
+import ./random_scenes { random_scene }
+import ./report_model
 
 const hallway = """
   .....*
@@ -133,4 +136,14 @@ test "a damaged scene is refused or planned, and never panics" (position: u16, n
   if new_byte is some(byte) { input[index] = byte } else { input.truncate(index) }
   given = scene.parse(input.utf8_lossy()) catch _ { return }
   expect report.whole(given.room, plan.make(given)).contains("Shot ")
+}
+
+test "a random scene's report and exit code agree with the ray caster" (seed: u64) with scenarios {
+  var rng = random.new(seed)
+  given = random_scene(edit rng)
+  with_tool(() => {
+    whole = run_command("-", input: given.written())
+    expect whole.stderr == ""
+    expect whole.exit_code == report_model.check_report(given, whole.stdout)
+  })
 }

@@ -81,3 +81,25 @@ pub fn Panorama.bearings_to_try(self, half_lens: F64) -> List<F64> {
 
   bearings
 }
+
+// The bearings from `first` clockwise to `last`, which is the larger number.
+pub data Pan { first: F64, last: F64 }
+
+pub fn Pan.degrees(self) -> F64 { @last - @first }
+
+// From the leftmost bearing that works to the rightmost, or none if none does.
+pub fn Panorama.pan(self, actors: Str, half_lens: F64) -> Pan? {
+  toward_actor = (try @wedges.first_where(wedge => wedge.hits.has(actors[0]))).middle
+  nearby = @bearings_to_try(half_lens)
+    .filter(bearing => degrees_apart(bearing, toward_actor) < half_lens)
+    .map(bearing => bearing - 360.0 * ((bearing - toward_actor) / 360.0).round())
+    .sorted_by(bearing => bearing)
+  Pan {
+    first: try nearby.first_where(bearing => @works(actors, half_lens, bearing)),
+    last: try nearby.last_where(bearing => @works(actors, half_lens, bearing)),
+  }
+}
+
+pub fn Panorama.is_obstructed(self, actor: u8) -> Bool {
+  @wedges.any(wedge => wedge.hits.find(actor) is some(depth) and depth > 0)
+}

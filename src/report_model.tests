@@ -1,0 +1,222 @@
+// Checks all that's printed for a scene against the ray caster, by the rules in README.md and
+// NOTES.md. It shares nothing with the program.
+import ./random_scenes { Conversation, Scene, Sequence, Shot, Square }
+import ./ray_caster { Pan, Panorama, tolerance }
+
+// The squares from which a shot works, with the pan from each.
+data Positions { shot: Shot, conversation: Conversation?, pans: Map<Square, Pan> }
+
+// Checks each paragraph of a report in turn, and returns the exit code that belongs with it.
+pub fn check_report(given: Scene, printed: Str) -> u8 {
+  var unread = printed.trim_suffix("\n").split_text("\n\n").map(paragraph => "{paragraph}")
+  expect unread.remove(0).starts_with("o usable")
+
+  panoramas = Map.of(given.squares('.'), square => {
+    (square, Panorama(given.rows, square.column, square.row))
+  })
+
+  var allowed = List<Positions>()
+  for sequence in given.sequences {
+    anywhere = sequence.shots.map(shot => survey(shot, sequence.conversation, panoramas))
+    var side = "-"
+    if sequence.conversation is some(talk) {
+      side = printed_side(talk, printed)
+      expect unread.remove(0) == heading(talk, side)
+      expect if talk.side is some(fixed) { side == fixed } else { may_pick(given, anywhere, side) }
+    }
+
+    for found in anywhere {
+      expect unread.remove(0) == shot_map(given, found, side)
+      allowed.push(found.kept_to(given, side))
+    }
+  }
+
+  impossible = allowed.filter(found => found.pans.is_empty()).map(found => found.shot.name)
+  if not impossible.is_empty() {
+    expect unread.pop() == "No position for: {impossible.join(", ")}"
+  }
+
+  check_spots(given, possible(allowed), unread)
+  if impossible.is_empty() { 0 } else { 1 }
+}
+
+fn half_lens(shot: Shot) -> F64 { ray_caster.half_angle(shot.width, shot.distance) }
+
+fn survey(shot: Shot, conversation: Conversation?, panoramas: Map<Square, Panorama>) -> Positions {
+  var pans = Map<Square, Pan>()
+  for square, panorama in panoramas {
+    if panorama.pan(shot.actors, half_lens(shot)) is some(pan) { pans[square] = pan }
+  }
+
+  Positions { shot, conversation, pans }
+}
+
+fn possible(all: [Positions]) -> List<Positions> { all.filter(found => not found.pans.is_empty()) }
+
+fn Positions.kept_to(self, given: Scene, side: Str) -> Positions {
+  var kept = self
+  kept.pans.retain((square, _) => is_allowed(given.side(@conversation, square), side))
+  kept
+}
+
+fn is_allowed(label: Str, side: Str) -> Bool { label == side or label == "neutral" }
+
+fn heading(talk: Conversation, side: Str) -> Text {
+  "Conversation {talk.name}: keep to {talk.first}'s {side}, as {talk.first} faces {talk.second}"
+}
+
+fn printed_side(talk: Conversation, printed: Str) -> Text {
+  if printed.contains(heading(talk, "left")) { "left" } else { "right" }
+}
+
+// No rule settles a tie between spots, and the number of spots can depend on it. So a side may be
+// picked if there's a way to settle the ties by which it wins.
+fn may_pick(given: Scene, anywhere: [Positions], side: Str) -> Bool {
+  on_left = merits(anywhere.map(found => found.kept_to(given, "left")))
+  on_right = merits(anywhere.map(found => found.kept_to(given, "right")))
+  on_left.any(left => on_right.any(right => (left >= right) == (side == "left")))
+}
+
+fn merits(allowed: [Positions]) -> List<(Int, Int, Int)> {
+  waiting = possible(allowed)
+  spot_counts(waiting).map(count => (waiting.size, -count, waiting.sum(found => found.pans.size)))
+}
+
+fn spot_counts(waiting: [Positions]) -> List<Int> {
+  if waiting.is_empty() { return [0] }
+  best_squares(waiting).flat_map(square => {
+    spot_counts(waiting.filter(found => not found.pans.has(square))).map(count => count + 1)
+  })
+}
+
+// Of the squares that serve the most shots, those whose tightest shot has the most room to pan.
+fn best_squares(waiting: [Positions]) -> List<Square> {
+  var pans = Map<Square, List<F64>>()
+  for found in waiting {
+    for square, pan in found.pans {
+      edit here = pans.get_or_insert(square, [])
+      here.push(pan.degrees())
+      here.sort_by(degrees => degrees)
+    }
+  }
+
+  pans.filter_map((square, here) => {
+    is_beaten = pans.any((_, there) => {
+      there.size > here.size or (there.size == here.size and there[0] > here[0] + tolerance)
+    })
+
+    if is_beaten { none } else { square }
+  })
+}
+
+fn shot_map(given: Scene, found: Positions, side: Str) -> Text {
+  labels = Map.of(given.squares('.'), square => {
+    (square, symbol(found.pans.has(square), given.side(found.conversation, square), side))
+  })
+
+  count =
+    labels.count((_, label) => label == "o" or label == "n").with_noun("position", "positions")
+  "Shot {found.shot.name} ({found.shot.spaced_actors()}): {count}\n{drawing(given, labels)}"
+}
+
+fn symbol(works: Bool, label: Str, side: Str) -> Text {
+  if label == "neutral" {
+    return if works { "n" } else { ":" }
+  }
+
+  if not works { "." } else if label == side { "o" } else { "x" }
+}
+
+// This is for floors of under 100 squares each way.
+fn drawing(given: Scene, labels: Map<Square, Text>) -> Text {
+  (width, height) = (given.rows[0].size, given.rows.size)
+  margin = if height < 10 { 3 } else { 4 }
+  pitch = if labels.any((_, label) => label.size > 1) { 3 } else { 2 }
+  var tens = " ".repeat(margin), ones = " ".repeat(margin)
+  for column in 1..=width {
+    tens += (if column < 10 { "" } else { "{column / 10}" }).pad_start(pitch)
+    ones += "{column % 10}".pad_start(pitch)
+  }
+
+  var drawn = if width < 10 { ones } else { "{tens}\n{ones}" }
+  for row in 1..=height {
+    drawn += "\n" + "{row}".pad_start(margin)
+    for column in 1..=width {
+      label = labels.get(Square { column, row }) else "{Char(given.rows[row - 1][column - 1])}"
+      drawn += label.pad_start(pitch)
+    }
+  }
+
+  drawn
+}
+
+// The paragraphs are the map of the spots, and then one for each spot.
+fn check_spots(given: Scene, take waiting: List<Positions>, paragraphs: [Text]) {
+  if waiting.is_empty() {
+    expect paragraphs.is_empty()
+    return
+  }
+
+  var numbers = Map<Square, Text>()
+  for number in 1..paragraphs.size {
+    lines = paragraphs[number].lines()
+    camera = best_squares(waiting)
+        .first_where(square => lines[0] == "Spot {number} at {square.column},{square.row}")
+      else panic("a spot is one of the best squares")
+    numbers[camera] = "{number}"
+
+    served = waiting.filter(found => found.pans.has(camera))
+    expect lines.size == 1 + served.size
+    for index, found in served {
+      remark = remark_in(lines[index + 1], found.shot, given.side(found.conversation, camera))
+      check_setup(remark, found.pans.get(camera) else panic("the shot works from here"))
+    }
+
+    waiting.retain(found => not found.pans.has(camera))
+  }
+
+  expect waiting.is_empty()
+  expect paragraphs[0] == "Camera spots\n{drawing(given, numbers)}"
+}
+
+// Checks that a row begins with this shot and side, and returns the rest of it.
+fn remark_in(row: Str, shot: Shot, label: Str) -> Text {
+  words = row.words().list()
+  expect words[0] == shot.name and words[1] == label
+  words[2..].join(" ")
+}
+
+// Checks a remark such as "aim 2 west, 1 south (pan 232.2° to 251.5°)".
+fn check_setup(remark: Str, pan: Pan) {
+  first = (10.0 * (pan.first - tolerance)).ceil()
+  last = (10.0 * (pan.last + tolerance)).floor()
+  range = if first < last { "pan {on_dial(first)} to {on_dial(last)}" } else { "no room to pan" }
+  (aim, _) = remark.cut_text(" (")
+  expect remark == "{aim} ({range})"
+
+  bearing = bearing_of(aim.strip_prefix("aim ") else panic("a setup has an aim"))
+  off_center = ray_caster.degrees_apart(bearing, (pan.first + pan.last) / 2.0)
+  expect off_center < pan.degrees() / 6.0 + tolerance
+    or (pan.degrees() < 0.2 and ray_caster.degrees_apart(bearing, pan.first) < tolerance)
+}
+
+fn on_dial(tenths: F64) -> Text {
+  "{((tenths - 3600.0 * (tenths / 3600.0).floor()) / 10.0).abs().to_fixed(1)}°"
+}
+
+fn bearing_of(aim: Str) -> F64 {
+  var east = 0.0, north = 0.0
+  for leg in aim.split_text(", ") {
+    (digits, compass_point) = leg.cut(' ')
+    squares = F64(digits.to_u64() else panic("an aim is in whole squares"))
+    match compass_point else "" {
+      "east" => east = squares
+      "west" => east = -squares
+      "north" => north = squares
+      "south" => north = -squares
+      else => panic("an aim names points of the compass")
+    }
+  }
+
+  east.atan2(north).to_degrees()
+}
