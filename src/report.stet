@@ -101,9 +101,13 @@ fn direction(aim: Vector) -> Text {
 
 // Both ends are rounded inward, so that each bearing that's printed works.
 fn pan_range(setup: Setup) -> Text {
-  start = setup.leftmost.bearing()
+  (start, end) = (setup.leftmost.bearing(), setup.rightmost.bearing())
+
+  // This is 1 if the pan passes south. The sum can fall just short of an end such as 225 degrees,
+  // so it can't stand in for `end`.
+  laps = ((start + setup.pan_degrees() - end) / 360.0).round()
   first = (10.0 * start).ceil()
-  last = (10.0 * (start + setup.pan_degrees())).floor()
+  last = (10.0 * end).floor() + 3600.0 * laps
   if first >= last { "no room to pan" } else { "pan {compass(first)} to {compass(last)}" }
 }
 

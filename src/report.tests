@@ -22,6 +22,14 @@ test "a pan is rounded inward, and may pass north or south" {
   expect range_of(Vector { east: 1, north: 2 }, Vector { east: 1, north: 2 }) == "no room to pan"
 }
 
+test "a pan that ends exactly on a tenth of a degree keeps that end" {
+  start = Vector { east: each(-6..=6), north: -7 }
+  length = each(1, 3, 40_001)
+  expect range_of(start, Vector { east: -length, north: -length }).ends_with(" to 225.0°")
+  expect range_of(start, Vector { east: -length, north: 0 }).ends_with(" to 270.0°")
+  expect range_of(Vector { east: length, north: -length }, start).starts_with("pan 135.0° ")
+}
+
 // What the ray caster makes of one shot in a conversation between A and B.
 data Model { rows: List<Text>, actors: Text, half_lens: F64 }
 
