@@ -138,12 +138,21 @@ test "a damaged scene is refused or planned, and never panics" (position: u16, n
   expect report.whole(given.room, plan.make(given)).contains("Shot ")
 }
 
-test "a random scene's report and exit code agree with the ray caster" (seed: u64) with scenarios {
+test "a random scene's report, --at and exit code agree with the ray caster" (seed: u64)
+    with scenarios {
   var rng = random.new(seed)
   given = random_scene(edit rng)
   with_tool(() => {
     whole = run_command("-", input: given.written())
     expect whole.stderr == ""
     expect whole.exit_code == report_model.check_report(given, whole.stdout)
+
+    var free = given.squares('.')
+    rng.shuffle(edit free)
+    for camera in free.first_items(8) {
+      ran = run_command("- --at {camera.column},{camera.row}", input: given.written())
+      expect ran.stderr == "" and ran.exit_code == whole.exit_code
+      report_model.check_point(given, camera, ran.stdout, whole.stdout)
+    }
   })
 }

@@ -40,6 +40,35 @@ pub fn check_report(given: Scene, printed: Str) -> u8 {
   if impossible.is_empty() { 0 } else { 1 }
 }
 
+// Checks what --at printed, which has to keep to the same sides as the whole report.
+pub fn check_point(given: Scene, camera: Square, printed: Str, whole_report: Str) {
+  var unread = printed.lines()
+  expect unread.remove(0) == "From {camera.column},{camera.row}"
+
+  panorama = Panorama(given.rows, camera.column, camera.row)
+  without_stands = Panorama(given.rows.map(row => row.replace("*", ".")), camera.column, camera.row)
+  for sequence in given.sequences {
+    side = sequence.conversation.map(talk => printed_side(talk, whole_report)) else "-"
+    label = given.side(sequence.conversation, camera)
+    for shot in sequence.shots {
+      remark = remark_in(unread.remove(0), shot, label)
+      if shot.actors.bytes.first_where(actor => panorama.is_obstructed(actor)) is some(hidden) {
+        expect remark == "no: {Char(hidden)} is obstructed"
+      } else if without_stands.pan(shot.actors, half_lens(shot)) is none {
+        expect remark == "no: the lens is too narrow"
+      } else {
+        match panorama.pan(shot.actors, half_lens(shot)) {
+          none => { expect remark == "no: equipment would be in view" }
+          some(pan) if is_allowed(label, side) => check_setup(remark, pan)
+          some(_) => { expect remark == "no: across the line" }
+        }
+      }
+    }
+  }
+
+  expect unread.is_empty()
+}
+
 fn half_lens(shot: Shot) -> F64 { ray_caster.half_angle(shot.width, shot.distance) }
 
 fn survey(shot: Shot, conversation: Conversation?, panoramas: Map<Square, Panorama>) -> Positions {
