@@ -1,12 +1,17 @@
 // Directions on the floor, and arcs of them. They're whole numbers, so that whether a stand is just
 // in the frame or just out of it never depends on rounding.
+import ./rays { Ray, swing }
 
 // Only the ratio of the two parts matters when a Vector is used as a direction.
 pub data Vector { east: Int, north: Int }
 
+pub spec fn Vector.ray(self) -> Ray { Ray { east: @east, north: @north } }
+
 // Positive if `to` is less than half a turn clockwise of `from`, negative if it's counterclockwise,
 // and zero if they're parallel.
 pub fn turn(from: Vector, to: Vector) -> i128 {
+  claim result == swing(from.ray(), to.ray())
+
   i128(from.north) * to.east - i128(from.east) * to.north
 }
 
@@ -23,16 +28,22 @@ pub fn degrees_between(from: Vector, to: Vector) -> F64 {
 pub data Arc { left: Vector, right: Vector } where turn(left, right) > 0
 
 // The ray is in the arc, and not on its edge.
-pub spec fn Arc.surrounds(self, ray: Vector) -> Bool {
-  turn(@left, ray) > 0 and turn(ray, @right) > 0
+pub spec fn Arc.surrounds(self, ray: Ray) -> Bool {
+  swing(@left.ray(), ray) > 0 and swing(ray, @right.ray()) > 0
 }
 
 // The ray is in the arc, or on its edge.
-pub fn Arc.touches(self, ray: Vector) -> Bool { turn(@left, ray) >= 0 and turn(ray, @right) >= 0 }
+pub spec fn Arc.covers(self, ray: Ray) -> Bool {
+  swing(@left.ray(), ray) >= 0 and swing(ray, @right.ray()) >= 0
+}
+
+fn Arc.touches(self, ray: Vector) -> Bool { turn(@left, ray) >= 0 and turn(ray, @right) >= 0 }
 
 pub fn Arc.contains(self, inner: Arc) -> Bool {
-  claim every ray: Vector {
+  claim every ray: Ray {
     if result and inner.surrounds(ray) { @surrounds(ray) }
+  } by {
+    rays.five_rays(@left.ray(), @right.ray(), inner.left.ray(), inner.right.ray(), ray)
   }
 
   @touches(inner.left) and @touches(inner.right)
@@ -40,8 +51,10 @@ pub fn Arc.contains(self, inner: Arc) -> Bool {
 
 // Arcs that only share an edge don't overlap.
 pub fn Arc.overlaps(self, other: Arc) -> Bool {
-  claim every ray: Vector {
-    if @surrounds(ray) and other.touches(ray) { result }
+  claim every ray: Ray {
+    if @surrounds(ray) and other.covers(ray) { result }
+  } by {
+    rays.five_rays(@left.ray(), @right.ray(), other.left.ray(), other.right.ray(), ray)
   }
 
   @continues_past(other.left) or other.continues_past(@left)
@@ -52,8 +65,10 @@ fn Arc.continues_past(self, ray: Vector) -> Bool { turn(@left, ray) >= 0 and tur
 // Cuts off the end of the arc that `cover` hides, and returns none if it hides it all. A cover that
 // reaches neither end takes nothing off.
 pub fn Arc.trimmed(self, cover: Arc) -> Arc? {
-  claim every ray: Vector {
-    if @surrounds(ray) and not cover.touches(ray) { result is some(rest) and rest.surrounds(ray) }
+  claim every ray: Ray {
+    if @surrounds(ray) and not cover.covers(ray) { result is some(rest) and rest.surrounds(ray) }
+  } by {
+    rays.five_rays(@left.ray(), @right.ray(), cover.left.ray(), cover.right.ray(), ray)
   }
 
   if cover.contains(self) { return none }

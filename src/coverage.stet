@@ -19,7 +19,7 @@ pub spec fn are_sound(room: Floor, wanted: [Shot], coverages: [Coverage]) -> Boo
 }
 
 spec fn is_sound(room: Floor, shot: Shot, setup: Setup) -> Bool {
-  room.free.has(setup.camera) and shot.works(room, setup.camera, setup.aim)
+  room.free.has(setup.camera) and shot.works(room, setup.camera, setup.aim.ray())
 }
 
 // Tries each shot from each free point.

@@ -1,5 +1,6 @@
 // A lens, and the frame that it sees when it's aimed.
-import ./angles { Arc, Vector, turn }
+import ./angles { Arc, Vector }
+import ./rays { Ray }
 
 type WrittenTerm = Decimal(2)
 
@@ -18,7 +19,7 @@ pub fn parse(text: Str) -> Lens? {
 fn parse_term(text: Str) -> Term? { Term.of((try WrittenTerm.read(text)).units) }
 
 // Whether a ray is in the picture: it strays from the aim by less than half the picture's width.
-pub spec fn Lens.sees(self, aim: Vector, ray: Vector) -> Bool {
+pub spec fn Lens.sees(self, aim: Ray, ray: Ray) -> Bool {
   ahead = aim.east * ray.east + aim.north * ray.north
   aside = aim.north * ray.east - aim.east * ray.north
   -@width * ahead < 2 * @distance * aside < @width * ahead
@@ -27,7 +28,7 @@ pub spec fn Lens.sees(self, aim: Vector, ray: Vector) -> Bool {
 pub type Aim = Vector where it.east != 0 or it.north != 0
 
 pub fn Lens.frame(self, aim: Aim) -> Arc {
-  claim every ray: Vector { result.surrounds(ray) == @sees(aim, ray) }
+  claim every ray: Ray { result.surrounds(ray) == @sees(aim.ray(), ray) }
 
   Arc { left: @half_frame_left_of(aim), right: @half_frame_right_of(aim) }
 }

@@ -2,6 +2,7 @@
 import ./angles { Arc, Vector, degrees_between }
 import ./floor { Actor, Floor, Point }
 import ./lens { Aim, Lens }
+import ./rays { Ray }
 import ./sight { View }
 
 pub data Shot { name: Text, lens: Lens, actors: List<Actor> } where not actors.is_empty()
@@ -15,20 +16,20 @@ pub fn Setup.pan_degrees(self) -> F64 { degrees_between(@leftmost, @rightmost) }
 pub type Outcome = usable(Setup) | obstructed(Actor) | too_tight | shows_equipment
 
 // Each required actor is wholly in the picture and unobstructed, and no equipment is in it.
-pub spec fn Shot.works(self, room: Floor, camera: Point, aim: Vector) -> Bool {
+pub spec fn Shot.works(self, room: Floor, camera: Point, aim: Ray) -> Bool {
   (every actor in @actors {
     sight.is_unobstructed(room, camera, actor.mark) and frames(@lens, camera, aim, actor.mark)
   }) and every stand in room.stands { leaves_out(@lens, room.walls, camera, aim, stand) }
 }
 
-spec fn frames(optics: Lens, camera: Point, aim: Vector, mark: Point) -> Bool {
-  every ray: Vector {
+spec fn frames(optics: Lens, camera: Point, aim: Ray, mark: Point) -> Bool {
+  every ray: Ray {
     if sight.enters(camera, ray, mark) { optics.sees(aim, ray) }
   }
 }
 
-spec fn leaves_out(optics: Lens, walls: [Point], camera: Point, aim: Vector, stand: Point) -> Bool {
-  every ray: Vector {
+spec fn leaves_out(optics: Lens, walls: [Point], camera: Point, aim: Ray, stand: Point) -> Bool {
+  every ray: Ray {
     not (optics.sees(aim, ray) and sight.reveals(walls, camera, ray, stand))
   }
 }
@@ -36,9 +37,9 @@ spec fn leaves_out(optics: Lens, walls: [Point], camera: Point, aim: Vector, sta
 pub fn Shot.seek(self, view: View) -> Outcome {
   claim if result is :usable(setup) {
     setup.camera == view.camera
-      and @works(view.room, setup.camera, setup.aim)
-      and @works(view.room, setup.camera, setup.leftmost)
-      and @works(view.room, setup.camera, setup.rightmost)
+      and @works(view.room, setup.camera, setup.aim.ray())
+      and @works(view.room, setup.camera, setup.leftmost.ray())
+      and @works(view.room, setup.camera, setup.rightmost.ray())
   }
 
   if @actors.first_where(actor => not view.clear_marks.has(actor.mark)) is some(hidden) {

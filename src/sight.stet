@@ -1,34 +1,37 @@
 // What can be seen from one point of the floor, in any direction. Walls, stands and actors fill
 // their squares, and the camera is at the center of its own.
+part proofs/sight
+
 import ./angles { Arc, Vector }
 import ./floor { Floor, Point }
+import ./rays { Ray, swing }
 
 // A ray from the camera passes through the inside of a square.
-pub spec fn enters(camera: Point, ray: Vector, square: Point) -> Bool {
+pub spec fn enters(camera: Point, ray: Ray, square: Point) -> Bool {
   ahead(camera, ray, square) > 0 and 2 * aside(camera, ray, square) < breadth(ray)
 }
 
 // The same, or it grazes a corner.
-spec fn meets(camera: Point, ray: Vector, square: Point) -> Bool {
+spec fn meets(camera: Point, ray: Ray, square: Point) -> Bool {
   ahead(camera, ray, square) > 0 and 2 * aside(camera, ray, square) <= breadth(ray)
 }
 
 // How far a square's center is along a ray. This and the next two are scaled by the ray's length.
-spec fn ahead(camera: Point, ray: Vector, square: Point) -> Int {
+spec fn ahead(camera: Point, ray: Ray, square: Point) -> Int {
   ray.east * (square.column - camera.column) + ray.north * (camera.row - square.row)
 }
 
 // How far a square's center is to one side of a ray.
-spec fn aside(camera: Point, ray: Vector, square: Point) -> Int {
+spec fn aside(camera: Point, ray: Ray, square: Point) -> Int {
   (ray.north * (square.column - camera.column) - ray.east * (camera.row - square.row)).abs()
 }
 
 // How broad a square is, measured across a ray.
-spec fn breadth(ray: Vector) -> Int { ray.east.abs() + ray.north.abs() }
+spec fn breadth(ray: Ray) -> Int { ray.east.abs() + ray.north.abs() }
 
 // A ray meets `square` before it gets to `target`. It crosses one grid line after another, so it
 // comes to squares in the order of their steps from the camera.
-spec fn blocks(square: Point, camera: Point, ray: Vector, target: Point) -> Bool {
+spec fn blocks(square: Point, camera: Point, ray: Ray, target: Point) -> Bool {
   meets(camera, ray, square) and steps(camera, square) < steps(camera, target)
 }
 
@@ -44,13 +47,13 @@ pub spec fn is_unobstructed(room: Floor, camera: Point, mark: Point) -> Bool {
 }
 
 spec fn stays_clear(square: Point, camera: Point, mark: Point) -> Bool {
-  every ray: Vector {
+  every ray: Ray {
     not (enters(camera, ray, mark) and blocks(square, camera, ray, mark))
   }
 }
 
 // The ray gets to the stand with no wall in the way.
-pub spec fn reveals(walls: [Point], camera: Point, ray: Vector, stand: Point) -> Bool {
+pub spec fn reveals(walls: [Point], camera: Point, ray: Ray, stand: Point) -> Bool {
   enters(camera, ray, stand) and every wall in walls { not blocks(wall, camera, ray, stand) }
 }
 
@@ -64,7 +67,7 @@ pub type View {
   claim @room.free.has(@camera)
   claim every mark in @clear_marks { is_unobstructed(@room, @camera, mark) }
   claim every stand in @room.stands {
-    every ray: Vector {
+    every ray: Ray {
       if reveals(@room.walls, @camera, ray, stand) {
         any arc in @equipment { arc.surrounds(ray) }
       }
@@ -101,13 +104,13 @@ fn obstructs(square: Point, camera: Point, mark: Point) -> Bool {
 // The part of a stand that no wall hides. That's never in two pieces, since a wall's square looks
 // too wide to fit within the outline of one that's behind it.
 fn exposed_part(walls: [Point], camera: Point, stand: Point) -> Arc? {
-  claim every ray: Vector {
+  claim every ray: Ray {
     if reveals(walls, camera, ray, stand) { result is some(part) and part.surrounds(ray) }
   }
 
   var exposed = outline(camera, stand)
   for wall in walls {
-    invariant every ray: Vector {
+    invariant every ray: Ray {
       if reveals(walls, camera, ray, stand) { exposed.surrounds(ray) }
     }
 
@@ -128,9 +131,18 @@ fn is_nearer(square: Point, camera: Point, target: Point) -> Bool {
 // The directions in which the camera sees a square, from its leftmost corner to its rightmost.
 pub fn outline(camera: Point, square: Point) -> Arc {
   require camera != square
-  claim every ray: Vector { result.surrounds(ray) == enters(camera, ray, square) }
-  claim every ray: Vector {
-    if breadth(ray) > 0 { result.touches(ray) == meets(camera, ray, square) }
+  claim every ray: Ray { result.surrounds(ray) == enters(camera, ray, square) } by {
+    products_stretch(camera, ray, square)
+    unfold swing(result.left.ray(), ray)
+    unfold swing(ray, result.right.ray())
+  }
+
+  claim every ray: Ray {
+    if breadth(ray) > 0 { result.covers(ray) == meets(camera, ray, square) }
+  } by {
+    products_stretch(camera, ray, square)
+    unfold swing(result.left.ray(), ray)
+    unfold swing(ray, result.right.ray())
   }
 
   center = camera.toward(square)

@@ -1,0 +1,26 @@
+// Lemmas about how a square looks from the camera.
+part of sight
+
+// The product has the sign that its factors give it, and is at least as large as the first.
+spec fn is_stretched(length: Int, factor: Int) -> Bool {
+  product = length * factor
+  if length == 0 or factor == 0 {
+    product == 0
+  } else if (length > 0) == (factor > 0) {
+    product >= length.abs()
+  } else {
+    product <= -length.abs()
+  }
+}
+
+proof fn stretches(length: Int, factor: Int) { claim is_stretched(length, factor) }
+
+// These are the four products in `ahead` and `aside`.
+proof fn products_stretch(camera: Point, ray: Ray, square: Point) {
+  spec east = square.column - camera.column
+  spec north = camera.row - square.row
+  claim is_stretched(ray.east, east) by { stretches(ray.east, east) }
+  claim is_stretched(ray.east, north) by { stretches(ray.east, north) }
+  claim is_stretched(ray.north, east) by { stretches(ray.north, east) }
+  claim is_stretched(ray.north, north) by { stretches(ray.north, north) }
+}

@@ -1,0 +1,65 @@
+// The directions that claims speak of. Nothing here is built into the program.
+
+// Its parts have no limit, so however narrow a gap is, some ray passes through it.
+pub spec data Ray { east: Int, north: Int }
+
+// Positive if `to` is less than half a turn clockwise of `from`, negative if it's counterclockwise,
+// and zero if they're parallel.
+pub spec fn swing(from: Ray, to: Ray) -> Int {
+  opaque
+  from.north * to.east - from.east * to.north
+}
+
+pub proof fn swing_reverses(from: Ray, to: Ray) {
+  about swing(from, to)
+  claim swing(to, from) == -swing(from, to)
+}
+
+// There are three ways to pair off four rays, and the products of their swings add up to zero. So
+// if one is positive, another is negative. Each fact about the order of rays follows from that,
+// with no more algebra.
+pub spec fn are_consistent(a: Ray, b: Ray, c: Ray, d: Ray) -> Bool {
+  has_positive_pairing(a, b, c, d) == has_positive_pairing(a, b, d, c)
+}
+
+spec fn has_positive_pairing(a: Ray, b: Ray, c: Ray, d: Ray) -> Bool {
+  agree(swing(a, b), swing(c, d))
+    or agree(swing(a, c), swing(d, b))
+    or agree(swing(a, d), swing(b, c))
+}
+
+spec fn agree(one: Int, other: Int) -> Bool { (one > 0 and other > 0) or (one < 0 and other < 0) }
+
+pub proof fn four_rays(a: Ray, b: Ray, c: Ray, d: Ray) {
+  claim are_consistent(a, b, c, d)
+
+  pairings_cancel(a, b, c, d)
+  signs_cancel(swing(a, b), swing(c, d), swing(a, c), swing(d, b), swing(a, d), swing(b, c))
+}
+
+pub proof fn five_rays(a: Ray, b: Ray, c: Ray, d: Ray, e: Ray) {
+  claim are_consistent(a, b, c, d) by { four_rays(a, b, c, d) }
+  claim are_consistent(a, b, c, e) by { four_rays(a, b, c, e) }
+  claim are_consistent(a, b, d, e) by { four_rays(a, b, d, e) }
+  claim are_consistent(a, c, d, e) by { four_rays(a, c, d, e) }
+  claim are_consistent(b, c, d, e) by { four_rays(b, c, d, e) }
+}
+
+proof fn pairings_cancel(a: Ray, b: Ray, c: Ray, d: Ray) {
+  claim swing(a, b) * swing(c, d) + swing(a, c) * swing(d, b) + swing(a, d) * swing(b, c) == 0
+}
+
+proof fn signs_cancel(a: Int, b: Int, c: Int, d: Int, e: Int, f: Int) {
+  require a * b + c * d + e * f == 0
+  claim (agree(a, b) or agree(c, d) or agree(e, f))
+    == (agree(a, -b) or agree(c, -d) or agree(e, -f))
+
+  sign_of_product(a, b)
+  sign_of_product(c, d)
+  sign_of_product(e, f)
+}
+
+pub proof fn sign_of_product(one: Int, other: Int) {
+  claim (one * other > 0) == agree(one, other)
+  claim (one * other < 0) == agree(one, -other)
+}
