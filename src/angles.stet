@@ -1,5 +1,7 @@
 // Directions on the floor, and arcs of them. They're whole numbers, so that whether a stand is just
 // in the frame or just out of it never depends on rounding.
+part proofs/angles
+
 import ./rays { Ray, swing }
 
 // Only the ratio of the two parts matters when a Vector is used as a direction.
@@ -37,9 +39,22 @@ pub spec fn Arc.covers(self, ray: Ray) -> Bool {
   swing(@left.ray(), ray) >= 0 and swing(ray, @right.ray()) >= 0
 }
 
+// A ray in the arc, so near its left edge that it's on the same side of `line`.
+pub spec fn Arc.near_left(self, line: Ray) -> Ray { rays.nudged(@left.ray(), @right.ray(), line) }
+
+pub spec fn Arc.near_right(self, line: Ray) -> Ray { rays.nudged(@right.ray(), @left.ray(), line) }
+
+pub spec fn Arc.is_split_by(self, cover: Arc) -> Bool {
+  @surrounds(cover.left.ray()) and @surrounds(cover.right.ray())
+}
+
 fn Arc.touches(self, ray: Vector) -> Bool { turn(@left, ray) >= 0 and turn(ray, @right) >= 0 }
 
 pub fn Arc.contains(self, inner: Arc) -> Bool {
+  claim result or any ray: Ray { inner.surrounds(ray) and not @surrounds(ray) } by {
+    sticks_out(self, inner)
+  }
+
   claim every ray: Ray {
     if result and inner.surrounds(ray) { @surrounds(ray) }
   } by {
@@ -51,6 +66,13 @@ pub fn Arc.contains(self, inner: Arc) -> Bool {
 
 // Arcs that only share an edge don't overlap.
 pub fn Arc.overlaps(self, other: Arc) -> Bool {
+  claim if result {
+    any ray: Ray { @surrounds(ray) and other.surrounds(ray) }
+  } by {
+    shares_a_ray(self, other)
+    shares_a_ray(other, self)
+  }
+
   claim every ray: Ray {
     if @surrounds(ray) and other.covers(ray) { result }
   } by {
@@ -67,6 +89,14 @@ fn Arc.continues_past(self, ray: Vector) -> Bool { turn(@left, ray) >= 0 and tur
 pub fn Arc.trimmed(self, cover: Arc) -> Arc? {
   claim every ray: Ray {
     if @surrounds(ray) and not cover.covers(ray) { result is some(rest) and rest.surrounds(ray) }
+  } by {
+    rays.five_rays(@left.ray(), @right.ray(), cover.left.ray(), cover.right.ray(), ray)
+  }
+
+  claim every ray: Ray {
+    if result is some(rest) and rest.surrounds(ray) {
+      @surrounds(ray) and (not cover.covers(ray) or @is_split_by(cover))
+    }
   } by {
     rays.five_rays(@left.ray(), @right.ray(), cover.left.ray(), cover.right.ray(), ray)
   }

@@ -63,3 +63,19 @@ pub proof fn sign_of_product(one: Int, other: Int) {
   claim (one * other > 0) == agree(one, other)
   claim (one * other < 0) == agree(one, -other)
 }
+
+// A ray that's turned from `ray` toward `target`, by so little that it doesn't cross `line`.
+pub spec fn nudged(ray: Ray, target: Ray, line: Ray) -> Ray {
+  opaque
+
+  claim swing(ray, result).sign() == swing(ray, target).sign()
+  claim swing(result, target).sign() == swing(ray, target).sign()
+  claim swing(line, ray) == 0 or swing(line, result).sign() == swing(line, ray).sign()
+
+  weight = swing(line, target).abs() + 1
+  sum = Ray { east: weight * ray.east + target.east, north: weight * ray.north + target.north }
+  prove swing(ray, sum) == swing(ray, target)
+  prove swing(sum, target) == weight * swing(ray, target)
+  prove swing(line, sum) == weight * swing(line, ray) + swing(line, target)
+  sum
+}

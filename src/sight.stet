@@ -74,6 +74,21 @@ pub type View {
     }
   }
 
+  // It's no more cautious than it has to be, which would lose positions.
+  claim every actor in @room.actors {
+    if is_unobstructed(@room, @camera, actor.mark) { @clear_marks.has(actor.mark) }
+  }
+  claim every arc in @equipment {
+    any stand in @room.stands { is_exposed(@room.walls, @camera, stand, arc) }
+  }
+
+// Every ray in the arc gets to the stand.
+pub spec fn is_exposed(walls: [Point], camera: Point, stand: Point, arc: Arc) -> Bool {
+  every ray: Ray {
+    if arc.surrounds(ray) { reveals(walls, camera, ray, stand) }
+  }
+}
+
 pub fn View.new(room: Floor, camera: Point) -> View {
   proved require room.free.has(camera)
   claim result.room == room and result.camera == camera
@@ -88,7 +103,7 @@ pub fn View.new(room: Floor, camera: Point) -> View {
 }
 
 fn has_clear_view(room: Floor, camera: Point, mark: Point) -> Bool {
-  claim if result { is_unobstructed(room, camera, mark) }
+  claim result == is_unobstructed(room, camera, mark)
 
   not room.walls.any(wall => obstructs(wall, camera, mark))
     and not room.stands.any(stand => obstructs(stand, camera, mark))
@@ -96,7 +111,7 @@ fn has_clear_view(room: Floor, camera: Point, mark: Point) -> Bool {
 }
 
 fn obstructs(square: Point, camera: Point, mark: Point) -> Bool {
-  claim result or stays_clear(square, camera, mark)
+  claim result == not stays_clear(square, camera, mark)
 
   is_nearer(square, camera, mark) and outline(camera, mark).overlaps(outline(camera, square))
 }
@@ -108,13 +123,20 @@ fn exposed_part(walls: [Point], camera: Point, stand: Point) -> Arc? {
     if reveals(walls, camera, ray, stand) { result is some(part) and part.surrounds(ray) }
   }
 
+  claim if result is some(part) { is_exposed(walls, camera, stand, part) }
+
   var exposed = outline(camera, stand)
-  for wall in walls {
+  for index, wall in walls {
+    invariant is_exposed(walls[..index], camera, stand, exposed)
     invariant every ray: Ray {
       if reveals(walls, camera, ray, stand) { exposed.surrounds(ray) }
     }
 
-    if is_nearer(wall, camera, stand) { exposed = try exposed.trimmed(outline(camera, wall)) }
+    if is_nearer(wall, camera, stand) {
+      cover = outline(camera, wall)
+      proof looks_too_wide(camera, wall, stand)
+      exposed = try exposed.trimmed(cover)
+    }
   }
 
   exposed

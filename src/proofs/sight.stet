@@ -24,3 +24,15 @@ proof fn products_stretch(camera: Point, ray: Ray, square: Point) {
   claim is_stretched(ray.north, east) by { stretches(ray.north, east) }
   claim is_stretched(ray.north, north) by { stretches(ray.north, north) }
 }
+
+// So a wall never cuts what shows of a stand in two.
+proof fn looks_too_wide(camera: Point, near: Point, far: Point) {
+  require camera != near, steps(camera, near) < steps(camera, far)
+
+  spec left = outline(camera, near).left.ray()
+  spec right = outline(camera, near).right.ray()
+  claim not (enters(camera, left, far) and enters(camera, right, far))
+
+  products_stretch(camera, left, far)
+  products_stretch(camera, right, far)
+}
