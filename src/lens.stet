@@ -20,9 +20,31 @@ fn parse_term(text: Str) -> Term? { Term.of((try WrittenTerm.read(text)).units) 
 
 // Whether a ray is in the picture: it strays from the aim by less than half the picture's width.
 pub spec fn Lens.sees(self, aim: Ray, ray: Ray) -> Bool {
+  opaque
   ahead = aim.east * ray.east + aim.north * ray.north
   aside = aim.north * ray.east - aim.east * ray.north
   -@width * ahead < 2 * @distance * aside < @width * ahead
+}
+
+// All of the arc is in the picture.
+pub spec fn Lens.shows(self, aim: Ray, arc: Arc) -> Bool {
+  every ray: Ray {
+    if arc.surrounds(ray) { @sees(aim, ray) }
+  }
+}
+
+// None of the arc is in the picture.
+pub spec fn Lens.misses(self, aim: Ray, arc: Arc) -> Bool {
+  every ray: Ray { not (arc.surrounds(ray) and @sees(aim, ray)) }
+}
+
+pub spec fn Lens.left_edge(self, aim: Ray) -> Ray { rotated(aim, 2 * @distance, -@width) }
+pub spec fn Lens.right_edge(self, aim: Ray) -> Ray { rotated(aim, 2 * @distance, @width) }
+
+// The direction that goes `aside` to the ray's right for each `ahead` along it.
+spec fn rotated(ray: Ray, ahead: Int, aside: Int) -> Ray {
+  opaque
+  Ray { east: ahead * ray.east + aside * ray.north, north: ahead * ray.north - aside * ray.east }
 }
 
 pub type Aim = Vector where it.east != 0 or it.north != 0
@@ -35,6 +57,8 @@ pub fn Lens.frame(self, aim: Aim) -> Arc {
 
 // Half a frame's angle has a rational tangent, so turning by it only lengthens the vector.
 pub fn Lens.half_frame_right_of(self, ray: Vector) -> Vector {
+  claim result.ray() == @right_edge(ray.ray())
+
   Vector {
     east: 2 * @distance * ray.east + @width * ray.north,
     north: 2 * @distance * ray.north - @width * ray.east,
@@ -42,6 +66,8 @@ pub fn Lens.half_frame_right_of(self, ray: Vector) -> Vector {
 }
 
 pub fn Lens.half_frame_left_of(self, ray: Vector) -> Vector {
+  claim result.ray() == @left_edge(ray.ray())
+
   Vector {
     east: 2 * @distance * ray.east - @width * ray.north,
     north: 2 * @distance * ray.north + @width * ray.east,

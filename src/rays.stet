@@ -10,6 +10,16 @@ pub spec fn swing(from: Ray, to: Ray) -> Int {
   from.north * to.east - from.east * to.north
 }
 
+pub spec fn is_same_way(one: Ray, other: Ray) -> Bool {
+  swing(one, other) == 0 and one.east * other.east + one.north * other.north > 0
+}
+
+// Turning clockwise from `first` to `last`, by less than half a turn, meets the ray. Both ends
+// count.
+pub spec fn is_between(first: Ray, ray: Ray, last: Ray) -> Bool {
+  (is_same_way(first, ray) or swing(first, ray) > 0) and swing(ray, last) >= 0
+}
+
 pub proof fn swing_reverses(from: Ray, to: Ray) {
   about swing(from, to)
   claim swing(to, from) == -swing(from, to)

@@ -1,8 +1,10 @@
 // Seeks the aim for one shot from one point.
+part proofs/shots
+
 import ./angles { Arc, Vector, degrees_between }
 import ./floor { Actor, Floor, Point }
 import ./lens { Aim, Lens }
-import ./rays { Ray }
+import ./rays { Ray, swing }
 import ./sight { View }
 
 pub data Shot { name: Text, lens: Lens, actors: List<Actor> } where not actors.is_empty()
@@ -20,6 +22,10 @@ pub spec fn Shot.works(self, room: Floor, camera: Point, aim: Ray) -> Bool {
   (every actor in @actors {
     sight.is_unobstructed(room, camera, actor.mark) and frames(@lens, camera, aim, actor.mark)
   }) and every stand in room.stands { leaves_out(@lens, room.walls, camera, aim, stand) }
+}
+
+pub spec fn Shot.is_cast_from(self, room: Floor) -> Bool {
+  every actor in @actors { room.actors.has(actor) }
 }
 
 spec fn frames(optics: Lens, camera: Point, aim: Ray, mark: Point) -> Bool {
@@ -42,12 +48,21 @@ pub fn Shot.seek(self, view: View) -> Outcome {
       and @works(view.room, setup.camera, setup.rightmost.ray())
   }
 
+  // It only gives up if no aim at all would work.
+  claim every aim: Ray {
+    if @is_cast_from(view.room) and @works(view.room, view.camera, aim) { result is :usable(_) }
+  }
+
   if @actors.first_where(actor => not view.clear_marks.has(actor.mark)) is some(hidden) {
     return :obstructed(hidden)
   }
 
   wanted = @actors.map(actor => sight.outline(view.camera, actor.mark))
   framing = Framing { lens: @lens, wanted, unwanted: view.equipment }
+  prove every aim: Ray { framing.fits(aim) == @works(view.room, view.camera, aim) } by {
+    fitting_is_working(self, view, framing, aim)
+  }
+
   leftmost = framing.leftmost_aim() else {
     actors_alone = Framing { lens: @lens, wanted, unwanted: [] }
     return if actors_alone.leftmost_aim() is none { :too_tight } else { :shows_equipment }
@@ -65,7 +80,14 @@ pub fn Shot.seek(self, view: View) -> Outcome {
 // What has to be in the frame, and what has to be out of it.
 data Framing { lens: Lens, wanted: [Arc], unwanted: [Arc] }
 
+spec fn Framing.fits(self, aim: Ray) -> Bool {
+  (every arc in @wanted { @lens.shows(aim, arc) })
+    and every arc in @unwanted { @lens.misses(aim, arc) }
+}
+
 fn Framing.allows(self, aim: Aim) -> Bool {
+  claim result == @fits(aim.ray())
+
   frame = @lens.frame(aim)
   @wanted.all(arc => frame.contains(arc)) and not @unwanted.any(arc => frame.overlaps(arc))
 }
@@ -73,7 +95,13 @@ fn Framing.allows(self, aim: Aim) -> Bool {
 // A pan to the left has to stop when an actor gets to the frame's right edge, or equipment to its
 // left edge. So if any aim works, one of those does.
 fn Framing.leftmost_aim(self) -> Aim? {
-  claim if result is some(aim) { @allows(aim) }
+  proved require @wanted.size > 0
+  claim if result is some(aim) { @fits(aim.ray()) }
+  claim every aim: Ray {
+    if @fits(aim) { result is not none }
+  } by {
+    prove @fits(@panned_left(aim))
+  }
 
   stops = @wanted.map(arc => @lens.half_frame_left_of(arc.right))
     + @unwanted.map(arc => @lens.half_frame_right_of(arc.right))
@@ -81,7 +109,7 @@ fn Framing.leftmost_aim(self) -> Aim? {
 }
 
 fn Framing.rightmost_aim(self) -> Aim? {
-  claim if result is some(aim) { @allows(aim) }
+  claim if result is some(aim) { @fits(aim.ray()) }
 
   stops = @wanted.map(arc => @lens.half_frame_right_of(arc.left))
     + @unwanted.map(arc => @lens.half_frame_left_of(arc.left))
@@ -93,7 +121,7 @@ const longest_central_aim = 1000
 
 // A short aim in the middle third of the range, which a crew can count out in squares.
 fn Framing.central_aim(self, leftmost: Aim, rightmost: Aim) -> Aim {
-  claim result == leftmost or @allows(result)
+  claim result == leftmost or @fits(result.ray())
 
   spread = degrees_between(leftmost, rightmost)
   middle = leftmost.bearing() + spread / 2.0

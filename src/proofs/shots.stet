@@ -1,0 +1,73 @@
+// Why trying only the aims at which a pan has to stop misses nothing.
+part of shots
+
+import ../panning
+
+spec fn Framing.is_left_stop(self, aim: Ray) -> Bool {
+  (any arc in @wanted { aim == @lens.left_edge(arc.right.ray()) })
+    or any arc in @unwanted { aim == @lens.right_edge(arc.right.ray()) }
+}
+
+// Where a pan to the left from an aim that fits comes to a stop. This starts as far left as the
+// first actor allows, and comes back toward `aim` for each arc that needs it to.
+spec fn Framing.panned_left(self, aim: Ray) -> Ray {
+  opaque
+
+  require @wanted.size > 0, @fits(aim)
+  claim @fits(result) and @is_left_stop(result)
+
+  anchor = @wanted[0].near_left(aim)
+  prove @wanted[0].surrounds(anchor)
+  panning.actor_limits_pan(@lens, aim, @wanted[0])
+  panning.fits_against_edge(@lens, aim, @wanted[0])
+  var stop = @lens.left_edge(@wanted[0].right.ray())
+  for index, arc in @wanted {
+    invariant @is_left_stop(stop) and @lens.sees(stop, anchor) and swing(stop, aim) >= 0
+    invariant every done in @wanted[..index] { @lens.shows(stop, done) }
+
+    if not @lens.shows(stop, arc) {
+      next = @lens.left_edge(arc.right.ray())
+      panning.actor_comes_in(@lens, stop, aim, anchor, arc)
+      panning.pans_smoothly(@lens, stop, next, aim, anchor)
+      panning.fits_against_edge(@lens, aim, arc)
+      stop = next
+    }
+  }
+
+  for index, arc in @unwanted {
+    invariant @is_left_stop(stop) and @lens.sees(stop, anchor) and swing(stop, aim) >= 0
+    invariant every done in @wanted { @lens.shows(stop, done) }
+    invariant every done in @unwanted[..index] { @lens.misses(stop, done) }
+
+    if not @lens.misses(stop, arc) {
+      next = @lens.right_edge(arc.right.ray())
+      panning.equipment_goes_out(@lens, stop, aim, anchor, arc)
+      panning.pans_smoothly(@lens, stop, next, aim, anchor)
+      panning.clears_edge(@lens, arc)
+      stop = next
+    }
+  }
+
+  stop
+}
+
+proof fn fitting_is_working(shot: Shot, view: View, framing: Framing, aim: Ray) {
+  require framing.lens == shot.lens, framing.unwanted == view.equipment
+  require framing.wanted.size == shot.actors.size
+  require every index, actor in shot.actors {
+    view.clear_marks.has(actor.mark) and every ray: Ray {
+      framing.wanted[index].surrounds(ray) == sight.enters(view.camera, ray, actor.mark)
+    }
+  }
+
+  claim framing.fits(aim) == shot.works(view.room, view.camera, aim)
+
+  prove every index, actor in shot.actors {
+    shot.lens.shows(aim, framing.wanted[index]) == frames(shot.lens, view.camera, aim, actor.mark)
+  }
+
+  prove (every arc in view.equipment { shot.lens.misses(aim, arc) })
+    == every stand in view.room.stands {
+      leaves_out(shot.lens, view.room.walls, view.camera, aim, stand)
+    }
+}
