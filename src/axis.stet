@@ -40,8 +40,12 @@ pub fn Axis.label(self, point: Point) -> Str {
 // The half of the floor that a conversation is shot from, with the line itself.
 pub data Half { line: Axis, side: Side }
 
+pub spec fn Half.holds(self, point: Point) -> Bool {
+  if @side == :left { @line.area(point) <= 0 } else { @line.area(point) >= 0 }
+}
+
 pub fn Half.has(self, point: Point) -> Bool {
-  claim result == if @side == :left { @line.area(point) <= 0 } else { @line.area(point) >= 0 }
+  claim result == @holds(point)
 
   side = @line.side_of(point)
   side is none or side == @side

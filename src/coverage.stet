@@ -1,6 +1,7 @@
 // All the positions from which one shot can be taken.
 import ./axis { Half }
 import ./floor { Floor, Point }
+import ./rays { Ray }
 import ./shots { Setup, Shot }
 import ./sight { View }
 
@@ -22,9 +23,31 @@ spec fn is_sound(room: Floor, shot: Shot, setup: Setup) -> Bool {
   room.free.has(setup.camera) and shot.works(room, setup.camera, setup.aim.ray())
 }
 
+// The point is free, and some aim works from it.
+pub spec fn is_position(room: Floor, shot: Shot, point: Point) -> Bool {
+  opaque
+  room.free.has(point) and any aim: Ray { shot.works(room, point, aim) }
+}
+
+pub spec fn Coverage.offers(self, point: Point) -> Bool {
+  any setup in @setups { setup.camera == point }
+}
+
+// It offers just the positions that are in the half, if there is one, and lists just the others as
+// across the line.
+pub spec fn Coverage.is_exact(self, room: Floor, half: Half?) -> Bool {
+  every point: Point {
+    is_allowed = if half is some(kept) { kept.holds(point) } else { true }
+    @offers(point) == (is_position(room, @shot, point) and is_allowed)
+      and @across_the_line.has(point) == (is_position(room, @shot, point) and not is_allowed)
+  }
+}
+
 // Tries each shot from each free point.
 pub fn survey(room: Floor, wanted: [Shot]) -> List<Coverage> {
+  proved require every shot in wanted { shot.is_cast_from(room) }
   claim are_sound(room, wanted, result)
+  claim every found in result { found.is_exact(room, none) }
 
   views = room.free.map(camera => View(room, camera))
   wanted.map(shot => Coverage { shot, setups: usable_setups(shot, views) })
@@ -35,6 +58,12 @@ fn usable_setups(shot: Shot, views: [View]) -> List<Setup> {
     any view in views { is_sound(view.room, shot, setup) }
   }
 
+  claim every view in views {
+    if shot.is_cast_from(view.room) and is_position(view.room, shot, view.camera) {
+      any setup in result { setup.camera == view.camera }
+    }
+  }
+
   views.filter_map(view => if shot.seek(view) is :usable(setup) { setup } else { none })
 }
 
@@ -43,6 +72,10 @@ pub fn Coverage.kept_to(self, half: Half) -> Coverage {
   claim every setup in result.setups { @setups.has(setup) and half.has(setup.camera) }
   claim every setup in @setups {
     if half.has(setup.camera) { result.setups.has(setup) }
+  }
+
+  claim every room: Floor {
+    if @is_exact(room, none) { result.is_exact(room, half) }
   }
 
   Coverage {

@@ -15,6 +15,7 @@ pub data Section { staging: Staging?, coverages: List<Coverage> }
 pub data Plan { sections: List<Section>, spots: List<Spot> }
 
 pub fn make(given: Scene) -> Plan {
+  proved require given.is_cast_from_floor()
   claim result.sections.size == given.sequences.size
   claim every index, section in result.sections {
     serves(section, given.sequences[index], given.room)
@@ -44,9 +45,11 @@ spec fn all_coverages(sections: [Section]) -> [Coverage] {
   sections.flat_map(section => section.coverages)
 }
 
-// The section has the sequence's shots, all its setups work, and a conversation keeps to one side.
+// The section has the sequence's shots, all its setups work, no position is missing, and a
+// conversation keeps to one side.
 spec fn serves(section: Section, sequence: Sequence, room: Floor) -> Bool {
   coverage.are_sound(room, sequence.shots, section.coverages)
+    and (every found in section.coverages { found.is_exact(room, section.staging?.half) })
     and if sequence.conversation is some(conversation) {
       keeps_to_one_side(section, conversation) and is_staged(section, conversation)
     } else {
@@ -62,7 +65,7 @@ spec fn is_staged(section: Section, conversation: Conversation) -> Bool {
     and staging.half.line == conversation.line
     and (conversation.side is none or conversation.side == staging.half.side)
     and every found in section.coverages {
-      every setup in found.setups { staging.half.has(setup.camera) }
+      every setup in found.setups { staging.half.holds(setup.camera) }
     }
 }
 
@@ -85,6 +88,7 @@ spec fn reaches(section: Section, line: Axis, side: Side) -> Bool {
 }
 
 fn plan_sequence(sequence: Sequence, room: Floor) -> Section {
+  proved require sequence.is_cast_from(room)
   claim serves(result, sequence, room)
 
   anywhere = coverage.survey(room, sequence.shots)

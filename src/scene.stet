@@ -12,6 +12,20 @@ pub data Sequence { conversation: Conversation?, shots: List<Shot> = [] }
 
 pub data Scene { room: Floor = Floor {}, sequences: List<Sequence> = [] }
 
+// Each actor and speaker is on the floor plan, at the mark that the plan gives them.
+pub spec fn Scene.is_cast_from_floor(self) -> Bool {
+  every sequence in @sequences { sequence.is_cast_from(@room) }
+}
+
+pub spec fn Sequence.is_cast_from(self, room: Floor) -> Bool {
+  (every shot in @shots { shot.is_cast_from(room) })
+    and if @conversation is some(conversation) {
+      room.actors.has(conversation.line.from) and room.actors.has(conversation.line.to)
+    } else {
+      true
+    }
+}
+
 // `line_number` is none if the mistake isn't on any one line.
 pub data InvalidScene { line_number: Int?, message: Text }
 
@@ -22,6 +36,8 @@ pub fn InvalidScene.with_line(self) -> Text {
 type InvalidLine { message: Text }
 
 pub fn parse(text: Str) -> Scene {
+  claim if succeeds { result.is_cast_from_floor() }
+
   var scene = Scene {}
   for index, line in text.trim_prefix("\u{feff}").lines() {
     (content, _) = line.cut_text("//")
@@ -47,6 +63,8 @@ fn Scene.missing_part(self) -> Text? {
 }
 
 fn Scene.add_line(edit self, line: Str) {
+  claim if succeeds and (old self).is_cast_from_floor() { @is_cast_from_floor() }
+
   words = line.words().list()
   match words {
     [] => {}
