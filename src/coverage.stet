@@ -11,7 +11,8 @@ pub data Coverage {
   across_the_line: List<Point> = [],  // These would work, if they weren't on the wrong side.
 }
 
-// There's a coverage for each shot, and all its setups are on free floor and work.
+// There's a coverage for each shot, and all its setups are on free floor and work throughout
+// their pans.
 pub spec fn are_sound(room: Floor, wanted: [Shot], coverages: [Coverage]) -> Bool {
   coverages.size == wanted.size and every index, found in coverages {
     found.shot == wanted[index]
@@ -20,7 +21,7 @@ pub spec fn are_sound(room: Floor, wanted: [Shot], coverages: [Coverage]) -> Boo
 }
 
 spec fn is_sound(room: Floor, shot: Shot, setup: Setup) -> Bool {
-  room.free.has(setup.camera) and shot.works(room, setup.camera, setup.aim.ray())
+  room.free.has(setup.camera) and shot.is_served_by(room, setup)
 }
 
 // The point is free, and some aim works from it.

@@ -2,7 +2,7 @@
 // stays in the frame, which keeps the pan under half a turn.
 import ./angles { Arc }
 import ./lens { Lens }
-import ./rays { Ray, five_rays, four_rays, swing }
+import ./rays { Ray, along, five_rays, four_rays, swing }
 
 // The middle aim sees whatever both of the others do, and nothing that neither does.
 pub spec fn is_intermediate(optics: Lens, first: Ray, middle: Ray, last: Ray) -> Bool {
@@ -96,6 +96,41 @@ pub proof fn actor_limits_pan(optics: Lens, aim: Ray, arc: Arc) {
   edges(optics, aim, last)
   edges(optics, aim, arc.left.ray())
   edges(optics, aim, arc.right.ray())
+}
+
+// No pan gets past equipment without showing it or losing the anchor.
+pub proof fn equipment_limits_pan(optics: Lens, aim: Ray, anchor: Ray, arc: Arc) {
+  require optics.sees(aim, anchor), optics.misses(aim, arc)
+
+  spec left_stop = optics.right_edge(arc.right.ray())
+  spec right_stop = optics.left_edge(arc.left.ray())
+  claim if optics.sees(left_stop, anchor) { swing(left_stop, aim) >= 0 }
+  claim if optics.sees(right_stop, anchor) { swing(aim, right_stop) >= 0 }
+
+  misses_both_ends(optics, aim, arc)
+  edges(optics, anchor, left_stop)
+  edges(optics, anchor, arc.right.ray())
+  edges(optics, aim, arc.right.ray())
+  sees_up_to_edges(optics, aim, anchor, arc.right.ray())
+
+  edges(optics, anchor, right_stop)
+  edges(optics, anchor, arc.left.ray())
+  edges(optics, aim, arc.left.ray())
+  sees_up_to_edges(optics, aim, anchor, arc.left.ray())
+}
+
+pub proof fn never_opposite(optics: Lens, one: Ray, other: Ray, anchor: Ray) {
+  require optics.sees(one, anchor), optics.sees(other, anchor)
+  claim if swing(one, other) == 0 { rays.is_same_way(one, other) }
+
+  prove along(one, anchor) > 0 and along(other, anchor) > 0
+  prove along(one, one) > 0
+  prove along(one, other) * along(one, anchor) + swing(one, other) * swing(one, anchor)
+    == along(one, one) * along(other, anchor)
+
+  rays.sign_of_product(along(one, other), along(one, anchor))
+  rays.sign_of_product(swing(one, other), swing(one, anchor))
+  rays.sign_of_product(along(one, one), along(other, anchor))
 }
 
 // An actor who fits in the frame at all fits against its right edge.

@@ -10,8 +10,14 @@ pub spec fn swing(from: Ray, to: Ray) -> Int {
   from.north * to.east - from.east * to.north
 }
 
+// Positive if the rays are less than a quarter turn apart.
+pub spec fn along(one: Ray, other: Ray) -> Int {
+  opaque
+  one.east * other.east + one.north * other.north
+}
+
 pub spec fn is_same_way(one: Ray, other: Ray) -> Bool {
-  swing(one, other) == 0 and one.east * other.east + one.north * other.north > 0
+  swing(one, other) == 0 and along(one, other) > 0
 }
 
 // Turning clockwise from `first` to `last`, by less than half a turn, meets the ray. Both ends

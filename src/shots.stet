@@ -24,6 +24,18 @@ pub spec fn Shot.works(self, room: Floor, camera: Point, aim: Ray) -> Bool {
   }) and every stand in room.stands { leaves_out(@lens, room.walls, camera, aim, stand) }
 }
 
+// The setup's aim works, and its pan runs clockwise through just the aims that work.
+pub spec fn Shot.is_served_by(self, room: Floor, setup: Setup) -> Bool {
+  (first, last) = (setup.leftmost.ray(), setup.rightmost.ray())
+  @works(room, setup.camera, setup.aim.ray())
+    and @works(room, setup.camera, first)
+    and @works(room, setup.camera, last)
+    and swing(first, last) >= 0
+    and every aim: Ray {
+      rays.is_between(first, aim, last) == @works(room, setup.camera, aim)
+    }
+}
+
 pub spec fn Shot.is_cast_from(self, room: Floor) -> Bool {
   every actor in @actors { room.actors.has(actor) }
 }
@@ -42,10 +54,7 @@ spec fn leaves_out(optics: Lens, walls: [Point], camera: Point, aim: Ray, stand:
 
 pub fn Shot.seek(self, view: View) -> Outcome {
   claim if result is :usable(setup) {
-    setup.camera == view.camera
-      and @works(view.room, setup.camera, setup.aim.ray())
-      and @works(view.room, setup.camera, setup.leftmost.ray())
-      and @works(view.room, setup.camera, setup.rightmost.ray())
+    setup.camera == view.camera and @is_served_by(view.room, setup)
   }
 
   // It only gives up if no aim at all would work.
@@ -69,6 +78,7 @@ pub fn Shot.seek(self, view: View) -> Outcome {
   }
 
   rightmost = framing.rightmost_aim() else panic("a range of aims has two ends")
+  proof pan_is_exact(framing, leftmost.ray(), rightmost.ray())
   :usable(Setup {
     camera: view.camera,
     aim: framing.central_aim(leftmost, rightmost),
@@ -96,7 +106,7 @@ fn Framing.allows(self, aim: Aim) -> Bool {
 // left edge. So if any aim works, one of those does.
 fn Framing.leftmost_aim(self) -> Aim? {
   proved require @wanted.size > 0
-  claim if result is some(aim) { @fits(aim.ray()) }
+  claim if result is some(aim) { @fits(aim.ray()) and @is_left_stop(aim.ray()) }
   claim every aim: Ray {
     if @fits(aim) { result is not none }
   } by {
@@ -109,7 +119,7 @@ fn Framing.leftmost_aim(self) -> Aim? {
 }
 
 fn Framing.rightmost_aim(self) -> Aim? {
-  claim if result is some(aim) { @fits(aim.ray()) }
+  claim if result is some(aim) { @fits(aim.ray()) and @is_right_stop(aim.ray()) }
 
   stops = @wanted.map(arc => @lens.half_frame_right_of(arc.left))
     + @unwanted.map(arc => @lens.half_frame_left_of(arc.left))

@@ -1,4 +1,4 @@
-// Why trying only the aims at which a pan has to stop misses nothing.
+// Why trying only the aims at which a pan has to stop misses nothing, and gives the whole pan.
 part of shots
 
 import ../panning
@@ -6,6 +6,60 @@ import ../panning
 spec fn Framing.is_left_stop(self, aim: Ray) -> Bool {
   (any arc in @wanted { aim == @lens.left_edge(arc.right.ray()) })
     or any arc in @unwanted { aim == @lens.right_edge(arc.right.ray()) }
+}
+
+spec fn Framing.is_right_stop(self, aim: Ray) -> Bool {
+  (any arc in @wanted { aim == @lens.right_edge(arc.left.ray()) })
+    or any arc in @unwanted { aim == @lens.left_edge(arc.left.ray()) }
+}
+
+// Everything between two stops that fit fits too, and nothing beyond them does.
+proof fn pan_is_exact(framing: Framing, first: Ray, last: Ray) {
+  require framing.wanted.size > 0
+  require framing.fits(first), framing.is_left_stop(first)
+  require framing.fits(last), framing.is_right_stop(last)
+  claim swing(first, last) >= 0
+  claim every aim: Ray { rays.is_between(first, aim, last) == framing.fits(aim) }
+
+  spec anchor = framing.wanted[0].near_left(first)
+  prove framing.wanted[0].surrounds(anchor)
+  stays_between_stops(framing, first, last, last, anchor)
+  prove every aim: Ray {
+    if framing.fits(aim) { rays.is_between(first, aim, last) }
+  } by {
+    stays_between_stops(framing, first, aim, last, anchor)
+  }
+
+  prove every aim: Ray {
+    if rays.is_between(first, aim, last) { framing.fits(aim) }
+  } by {
+    panning.pans_smoothly(framing.lens, first, aim, last, anchor)
+  }
+}
+
+proof fn stays_between_stops(framing: Framing, first: Ray, aim: Ray, last: Ray, anchor: Ray) {
+  spec optics = framing.lens
+
+  require framing.is_left_stop(first), framing.fits(aim), framing.is_right_stop(last)
+  require optics.sees(first, anchor), optics.sees(aim, anchor), optics.sees(last, anchor)
+
+  claim rays.is_between(first, aim, last)
+
+  prove every arc in framing.wanted {
+    swing(optics.left_edge(arc.right.ray()), aim) >= 0
+      and swing(aim, optics.right_edge(arc.left.ray())) >= 0
+  } by {
+    panning.actor_limits_pan(optics, aim, arc)
+  }
+
+  prove every arc in framing.unwanted {
+    (first != optics.right_edge(arc.right.ray()) or swing(first, aim) >= 0)
+      and (last != optics.left_edge(arc.left.ray()) or swing(aim, last) >= 0)
+  } by {
+    panning.equipment_limits_pan(optics, aim, anchor, arc)
+  }
+
+  panning.never_opposite(optics, first, aim, anchor)
 }
 
 // Where a pan to the left from an aim that fits comes to a stop. This starts as far left as the
