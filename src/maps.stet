@@ -10,18 +10,46 @@ pub const legend = """
   """
 
 pub fn of_positions(room: Floor, found: Coverage, speakers: Axis?) -> Text {
-  var labels = Map<Point, Text>()
-  for setup in found.setups { labels[setup.camera] = "o" }
-  for point in found.across_the_line { labels[point] = "x" }
-  if speakers is some(line) {
-    for point in room.free {
-      if line.side_of(point) is none {
-        labels[point] = if labels.has(point) { "n" } else { ":" }
-      }
-    }
+  draw(room, position_labels(room, found, speakers))
+}
+
+// The point is marked as the legend says, or else left as it was drawn.
+spec fn is_right_label(
+  label: Text?,
+  room: Floor,
+  found: Coverage,
+  speakers: Axis?,
+  point: Point,
+) -> Bool {
+  is_on_line = speakers is some(line) and line.area(point) == 0
+  if found.offers(point) {
+    return label == if is_on_line { "n" } else { "o" }
   }
 
-  draw(room, labels)
+  if is_on_line and room.free.has(point) { return label == ":" }
+  if found.across_the_line.has(point) { label == "x" } else { label is none }
+}
+
+fn position_labels(room: Floor, found: Coverage, speakers: Axis?) -> Map<Point, Text> {
+  claim every point: Point {
+    is_right_label(result.get(point), room, found, speakers, point)
+  }
+
+  var labels = Map<Point, Text>()
+  for point in found.across_the_line { labels[point] = "x" }
+  for point in room.free {
+    if is_neutral(point, speakers) { labels[point] = ":" }
+  }
+
+  for setup in found.setups {
+    labels[setup.camera] = if is_neutral(setup.camera, speakers) { "n" } else { "o" }
+  }
+
+  labels
+}
+
+fn is_neutral(point: Point, speakers: Axis?) -> Bool {
+  speakers is some(line) and line.side_of(point) is none
 }
 
 pub fn of_spots(room: Floor, chosen: [Spot]) -> Text {

@@ -33,6 +33,10 @@ pub fn make(given: Scene) -> Plan {
 }
 
 pub fn Plan.is_complete(self) -> Bool {
+  claim result == every section in @sections {
+    every found in section.coverages { found.setups.size > 0 }
+  }
+
   @sections.all(section => section.coverages.all(found => found.is_possible()))
 }
 
