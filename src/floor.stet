@@ -31,6 +31,24 @@ pub data Floor {
   actors: List<Actor> = [],
 }
 
+// The plan's claims go by the lists, and the crew goes by the drawing.
+pub spec fn Floor.is_as_drawn(self) -> Bool {
+  every point: Point { @lists_as(point, symbol_at(@rows, point)) }
+}
+
+spec fn Floor.lists_as(self, point: Point, symbol: Char?) -> Bool {
+  @free.has(point) == (symbol == '.')
+    and @walls.has(point) == (symbol == '#')
+    and @stands.has(point) == (symbol == '*')
+    and every letter: Char {
+      @actors.has(Actor { letter, mark: point }) == (symbol == letter and letter is 'A'..='Z')
+    }
+}
+
+spec fn symbol_at(rows: [Text], point: Point) -> Char? {
+  (try rows.get(point.row - 1)).chars.remaining().get(point.column - 1)
+}
+
 pub type RowError = uneven(expected: Size) | unknown_symbol(Char) | second_mark(Char)
 
 pub fn RowError.message(self) -> Text {
@@ -46,7 +64,23 @@ pub fn Floor.width(self) -> Size { @rows.first()?.size else 0 }
 
 // Adds a row on the south side.
 pub fn Floor.add_row(edit self, drawn: Str) {
-  for index, symbol in drawn.char_list() {
+  claim if succeeds and (old self).is_as_drawn() { @is_as_drawn() }
+
+  symbols = drawn.char_list()
+  for index, symbol in symbols {
+    invariant if (old self).is_as_drawn() {
+      every square: Point {
+        @lists_as(
+          square,
+          if square.row == @rows.size + 1 {
+            symbols[..index].get(square.column - 1)
+          } else {
+            symbol_at(@rows, square)
+          },
+        )
+      }
+    }
+
     point = Point { column: index + 1, row: @rows.size + 1 }
     match symbol {
       '.' => @free.push(point)

@@ -37,6 +37,7 @@ type InvalidLine { message: Text }
 
 pub fn parse(text: Str) -> Scene {
   claim if succeeds { result.is_cast_from_floor() }
+  claim if succeeds { result.room.is_as_drawn() }
 
   var scene = Scene {}
   for index, line in text.trim_prefix("\u{feff}").lines() {
@@ -64,6 +65,7 @@ fn Scene.missing_part(self) -> Text? {
 
 fn Scene.add_line(edit self, line: Str) {
   claim if succeeds and (old self).is_cast_from_floor() { @is_cast_from_floor() }
+  claim if succeeds and (old @room).is_as_drawn() { @room.is_as_drawn() }
 
   words = line.words().list()
   match words {
