@@ -26,6 +26,14 @@ pub spec fn Sequence.is_cast_from(self, room: Floor) -> Bool {
     }
 }
 
+// Otherwise one conversation could be given both sides, or one shot be put in two groups.
+pub spec fn Scene.has_distinct_names(self) -> Bool {
+  every name: Text {
+    @sequences.count(sequence => sequence.conversation is some(other) and other.name == name) <= 1
+      and @sequences.sum(sequence => sequence.shots.count(shot => shot.name == name)) <= 1
+  }
+}
+
 // `line_number` is none if the mistake isn't on any one line.
 pub data InvalidScene { line_number: Int?, message: Text }
 
@@ -38,6 +46,7 @@ type InvalidLine { message: Text }
 pub fn parse(text: Str) -> Scene {
   claim if succeeds { result.is_cast_from_floor() }
   claim if succeeds { result.room.is_as_drawn() }
+  claim if succeeds { result.has_distinct_names() }
 
   var scene = Scene {}
   for index, line in text.trim_prefix("\u{feff}").lines() {
@@ -66,6 +75,7 @@ fn Scene.missing_part(self) -> Text? {
 fn Scene.add_line(edit self, line: Str) {
   claim if succeeds and (old self).is_cast_from_floor() { @is_cast_from_floor() }
   claim if succeeds and (old @room).is_as_drawn() { @room.is_as_drawn() }
+  claim if succeeds and (old self).has_distinct_names() { @has_distinct_names() }
 
   words = line.words().list()
   match words {

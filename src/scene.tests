@@ -61,3 +61,10 @@ test "a mistake in a conversation is reported with its line" {
   expect mistake("A.B\nconversation c A B\nconversation c A B")
     == "3: there's already a conversation named c"
 }
+
+test "a name can't be used again further down, past another conversation" {
+  above = "A.B\nshot a 1 A\nconversation c A B left\nshot b 1 B\nconversation d A B\nshot e 1 A"
+  name = each("a", "b")
+  expect mistake("{above}\nshot {name} 1 A") == "7: there's already a shot named {name}"
+  expect mistake("{above}\nconversation c A B right") == "7: there's already a conversation named c"
+}
