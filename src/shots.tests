@@ -20,6 +20,15 @@ test "an actor who exactly fills the frame fits, with no room to pan" {
   expect outcome("399.99:1000", at(1, 1), ["...A"]) == :too_tight
 }
 
+// The actor needs 403.882:1000. The wider lens leaves under a thousandth of a degree, and no short
+// aim is in the middle of that.
+test "a sliver of a pan is found, and aimed at its left end" {
+  expect outcome("403.88:1000", at(1, 1), ["....", "...A"]) == :too_tight
+  expect outcome("403.88:999.99", at(1, 1), ["....", "...A"]) is :usable(setup)
+    and setup.aim == setup.leftmost
+    and 0.0 < setup.pan_degrees() < 0.001
+}
+
 test "the aim turns away from a stand" {
   expect outcome("2:1", at(1, 1), ["...A", "....", "...*"]) is :usable(setup)
     and setup.aim == Vector { east: 2, north: 1 }
