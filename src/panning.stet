@@ -44,12 +44,10 @@ pub proof fn actor_comes_in(optics: Lens, from: Ray, to: Ray, anchor: Ray, arc: 
     gains_on_one_side(optics, from, to, anchor, ray)
     prove optics.sees(to, ray) and swing(anchor, ray) > 0
     edges(optics, from, anchor)
-    edges(optics, from, ray)
     edges(optics, from, end)
     edges(optics, to, anchor)
     edges(optics, to, ray)
     edges(optics, to, end)
-    edges(optics, from, to)
     sees_up_to_edges(optics, from, anchor, ray)
     five_rays(anchor, optics.right_edge(from), ray, end, optics.right_edge(to))
   }
@@ -71,9 +69,7 @@ pub proof fn equipment_goes_out(optics: Lens, from: Ray, to: Ray, anchor: Ray, a
     }
   } by {
     gains_on_one_side(optics, from, to, anchor, ray)
-    prove swing(ray, anchor) > 0 and not arc.surrounds(anchor)
     four_rays(arc.left.ray(), ray, anchor, end)
-    prove swing(end, anchor) >= 0
     edges(optics, from, anchor)
     edges(optics, from, ray)
     edges(optics, from, end)
@@ -91,7 +87,6 @@ pub proof fn actor_limits_pan(optics: Lens, aim: Ray, arc: Arc) {
 
   spec first = arc.near_left(optics.left_edge(aim))
   spec last = arc.near_right(optics.right_edge(aim))
-  prove arc.surrounds(first) and arc.surrounds(last)
   edges(optics, aim, first)
   edges(optics, aim, last)
   edges(optics, aim, arc.left.ray())
@@ -127,10 +122,6 @@ pub proof fn never_opposite(optics: Lens, one: Ray, other: Ray, anchor: Ray) {
   prove along(one, one) > 0
   prove along(one, other) * along(one, anchor) + swing(one, other) * swing(one, anchor)
     == along(one, one) * along(other, anchor)
-
-  rays.sign_of_product(along(one, other), along(one, anchor))
-  rays.sign_of_product(swing(one, other), swing(one, anchor))
-  rays.sign_of_product(along(one, one), along(other, anchor))
 }
 
 // An actor who fits in the frame at all fits against its right edge.
@@ -145,10 +136,7 @@ pub proof fn fits_against_edge(optics: Lens, aim: Ray, arc: Arc) {
   prove every ray: Ray {
     if arc.surrounds(ray) { optics.sees(stop, ray) }
   } by {
-    prove optics.sees(aim, ray)
-    edges(optics, ray, aim)
     edges(optics, ray, end)
-    edges(optics, ray, stop)
     sees_up_to_edges(optics, ray, aim, stop)
   }
 }
@@ -169,7 +157,6 @@ proof fn misses_both_ends(optics: Lens, aim: Ray, arc: Arc) {
 
   spec first = arc.near_left(optics.right_edge(aim))
   spec last = arc.near_right(optics.left_edge(aim))
-  prove arc.surrounds(first) and arc.surrounds(last)
   edges(optics, aim, arc.left.ray())
   edges(optics, aim, arc.right.ray())
   sees_up_to_edges(optics, aim, arc.left.ray(), first)
@@ -199,8 +186,6 @@ proof fn keeps_anchor(optics: Lens, first: Ray, middle: Ray, last: Ray, anchor: 
 
 proof fn sees_straight_ahead(optics: Lens, aim: Ray, ray: Ray) {
   claim if rays.is_same_way(aim, ray) { optics.sees(aim, ray) and rays.is_same_way(aim, aim) }
-
-  unfold swing(aim, ray)
 }
 
 // A pan to the right loses nothing that's right of the anchor, and gains nothing that's left of it.
@@ -216,8 +201,6 @@ proof fn gains_on_one_side(optics: Lens, from: Ray, to: Ray, anchor: Ray, ray: R
   edges(optics, to, ray)
   four_rays(anchor, ray, optics.right_edge(from), optics.right_edge(to))
   four_rays(anchor, ray, optics.left_edge(from), optics.left_edge(to))
-  sees_up_to_edges(optics, from, anchor, ray)
-  sees_up_to_edges(optics, to, anchor, ray)
 }
 
 proof fn sees_up_to_edges(optics: Lens, aim: Ray, anchor: Ray, ray: Ray) {
@@ -226,7 +209,6 @@ proof fn sees_up_to_edges(optics: Lens, aim: Ray, anchor: Ray, ray: Ray) {
   claim if optics.sees(aim, anchor) and (is_on_left or is_on_right) { optics.sees(aim, ray) }
 
   edges(optics, aim, anchor)
-  edges(optics, aim, ray)
   four_rays(optics.left_edge(aim), anchor, ray, optics.right_edge(aim))
 }
 
@@ -242,15 +224,13 @@ proof fn edges(optics: Lens, aim: Ray, other: Ray) {
   claim swing(left, optics.left_edge(other)).sign() == swing(aim, other).sign()
   claim swing(right, optics.right_edge(other)).sign() == swing(aim, other).sign()
 
+  // Turning two rays alike only scales their swing.
   spec scale = 4 * optics.distance * optics.distance + optics.width * optics.width
-  prove scale > 0
-  prove swing(left, optics.left_edge(other)) == scale * swing(aim, other)
   prove swing(right, optics.right_edge(other)) == scale * swing(aim, other)
-  rays.sign_of_product(scale, swing(aim, other))
 
-  spec opening = 4 * optics.distance * optics.width
   spec length_squared = aim.east * aim.east + aim.north * aim.north
-  prove swing(left, right) == opening * length_squared
   prove if optics.sees(aim, other) { length_squared > 0 }
-  rays.sign_of_product(opening, length_squared)
+
+  // So a frame is under half a turn, however wide the lens.
+  prove swing(left, right) == 4 * optics.distance * optics.width * length_squared
 }

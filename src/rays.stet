@@ -50,34 +50,18 @@ pub proof fn four_rays(a: Ray, b: Ray, c: Ray, d: Ray) {
   claim are_consistent(a, b, c, d)
 
   pairings_cancel(a, b, c, d)
-  signs_cancel(swing(a, b), swing(c, d), swing(a, c), swing(d, b), swing(a, d), swing(b, c))
 }
 
 pub proof fn five_rays(a: Ray, b: Ray, c: Ray, d: Ray, e: Ray) {
   claim are_consistent(a, b, c, d) by { four_rays(a, b, c, d) }
-  claim are_consistent(a, b, c, e) by { four_rays(a, b, c, e) }
-  claim are_consistent(a, b, d, e) by { four_rays(a, b, d, e) }
-  claim are_consistent(a, c, d, e) by { four_rays(a, c, d, e) }
-  claim are_consistent(b, c, d, e) by { four_rays(b, c, d, e) }
+  claim are_consistent(a, b, c, e)
+  claim are_consistent(a, b, d, e)
+  claim are_consistent(a, c, d, e)
+  claim are_consistent(b, c, d, e)
 }
 
 proof fn pairings_cancel(a: Ray, b: Ray, c: Ray, d: Ray) {
   claim swing(a, b) * swing(c, d) + swing(a, c) * swing(d, b) + swing(a, d) * swing(b, c) == 0
-}
-
-proof fn signs_cancel(a: Int, b: Int, c: Int, d: Int, e: Int, f: Int) {
-  require a * b + c * d + e * f == 0
-  claim (agree(a, b) or agree(c, d) or agree(e, f))
-    == (agree(a, -b) or agree(c, -d) or agree(e, -f))
-
-  sign_of_product(a, b)
-  sign_of_product(c, d)
-  sign_of_product(e, f)
-}
-
-pub proof fn sign_of_product(one: Int, other: Int) {
-  claim (one * other > 0) == agree(one, other)
-  claim (one * other < 0) == agree(one, -other)
 }
 
 // A ray that's turned from `ray` toward `target`, by so little that it doesn't cross `line`.

@@ -156,15 +156,12 @@ pub fn outline(camera: Point, square: Point) -> Arc {
   claim every ray: Ray { result.surrounds(ray) == enters(camera, ray, square) } by {
     products_stretch(camera, ray, square)
     unfold swing(result.left.ray(), ray)
-    unfold swing(ray, result.right.ray())
   }
 
   claim every ray: Ray {
     if breadth(ray) > 0 { result.covers(ray) == meets(camera, ray, square) }
   } by {
     products_stretch(camera, ray, square)
-    unfold swing(result.left.ray(), ray)
-    unfold swing(ray, result.right.ray())
   }
 
   center = camera.toward(square)

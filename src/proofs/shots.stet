@@ -24,6 +24,8 @@ proof fn pan_is_exact(framing: Framing, first: Ray, last: Ray) {
   spec anchor = framing.wanted[0].near_left(first)
   prove framing.wanted[0].surrounds(anchor)
   stays_between_stops(framing, first, last, last, anchor)
+
+  // Nothing beyond the stops fits.
   prove every aim: Ray {
     if framing.fits(aim) { rays.is_between(first, aim, last) }
   } by {
@@ -119,9 +121,4 @@ proof fn fitting_is_working(shot: Shot, view: View, framing: Framing, aim: Ray) 
   prove every index, actor in shot.actors {
     shot.lens.shows(aim, framing.wanted[index]) == frames(shot.lens, view.camera, aim, actor.mark)
   }
-
-  prove (every arc in view.equipment { shot.lens.misses(aim, arc) })
-    == every stand in view.room.stands {
-      leaves_out(shot.lens, view.room.walls, view.camera, aim, stand)
-    }
 }

@@ -13,16 +13,14 @@ spec fn is_stretched(length: Int, factor: Int) -> Bool {
   }
 }
 
-proof fn stretches(length: Int, factor: Int) { claim is_stretched(length, factor) }
-
 // These are the four products in `ahead` and `aside`.
 proof fn products_stretch(camera: Point, ray: Ray, square: Point) {
   spec east = square.column - camera.column
   spec north = camera.row - square.row
-  claim is_stretched(ray.east, east) by { stretches(ray.east, east) }
-  claim is_stretched(ray.east, north) by { stretches(ray.east, north) }
-  claim is_stretched(ray.north, east) by { stretches(ray.north, east) }
-  claim is_stretched(ray.north, north) by { stretches(ray.north, north) }
+  claim is_stretched(ray.east, east)
+  claim is_stretched(ray.east, north)
+  claim is_stretched(ray.north, east)
+  claim is_stretched(ray.north, north)
 }
 
 // So a wall never cuts what shows of a stand in two.
