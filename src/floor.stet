@@ -65,6 +65,7 @@ pub fn Floor.width(self) -> Size { @rows.first()?.size else 0 }
 // Adds a row on the south side.
 pub fn Floor.add_row(edit self, drawn: Str) {
   claim if succeeds and (old self).is_as_drawn() { @is_as_drawn() }
+  claim if succeeds { @rows == old @rows + [drawn] }
 
   symbols = drawn.char_list()
   for index, symbol in symbols {
