@@ -37,9 +37,11 @@ The spec leaves these open. Each says what the program does today.
 - Of the points that serve equally many shots, the spot is the one whose tightest shot has the most
   room to pan. A spot may serve shots from several conversations.
 - The aim is in the middle third of the pan. If the pan is under a fifth of a degree, it may be at the
-  left end. A pan's ends are rounded inward to a tenth of a degree.
+  left end. A pan's ends are rounded inward to a tenth of a degree, and if they then meet or cross,
+  it has "no room to pan".
 - A name is one word. No two shots share one, and no two conversations do.
 - The floor plan's rows are equally long and not indented. `//` begins a comment on any line.
 - A scene with no shots is refused, and so is a conversation with none.
 - `--at` gives the first reason that applies: an obstructed actor, too narrow a lens, equipment in
-  view, and then the line. Its exit code is still about the whole scene.
+  view, and then the line. Of several obstructed actors, it names the one that the shot lists first.
+  Its exit code is still about the whole scene.

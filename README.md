@@ -86,24 +86,43 @@ For the aims from any other free point, or the reason that there are none, use `
 
 ## What's proved and what's tested
 
-These are proved of the plan for any scene, once the scene has been read:
+An aim *works* if every ray from the camera into a required actor's square is in the frame and meets
+no wall, stand or other actor first, and no ray in the frame gets into a stand's square without
+meeting a wall first. These are proved of the plan for any scene:
 
-- With a setup's aim, every ray from the camera into a required actor's square is in the frame, and
-  meets no wall, stand or other actor first.
-- No ray in the frame gets into a stand's square without meeting a wall first.
-- Every setup is on free floor.
+- Every setup is on free floor, and its aim works.
+- Every aim in a setup's pan works, and none outside it does.
+- No position is missed. If any aim works from a free point on an allowed side, the shot has a setup
+  there. The points that it lists as across the line are just those that work from the other side.
 - A conversation's setups are never on both sides of its line, nor opposite a side that you chose.
+- The name, line and side that the plan gives for a heading, labels and maps are that
+  conversation's, and its setups are on that side or neutral. Shots outside a conversation are kept
+  to no side.
 - Each shot that has a position is in exactly one group, with one of its own setups at that spot.
 
-The search proposes aims and keeps those that pass an exact check, and the proof is that this check
-is enough. It's also proved that a point's label is neutral just when the point is exactly on the line.
+These are proved of the steps before and after the plan:
 
-These are only tested:
+- In a scene that's accepted, the free points, walls, stands and marks are just those in the rows
+  that were read. Each actor and speaker has a mark there. No two shots share a name, and no two
+  conversations do.
+- For a given line, a point's label is `neutral` just when it's exactly on the line, and is
+  otherwise the side that it's on. For a given shot and line, each point gets the `o`, `n`, `:` or
+  `x` that the legend says, or none.
 
-- That no usable position is missed, that every bearing of a pan works, and that the printed maps,
-  labels and aims are right. They're compared with an independent ray caster, on random floors.
-- Reading a scene, the reasons that `--at` gives, and which side and spots are preferred. The
-  grouping doesn't always find the fewest spots possible.
+The proofs stop at text, both coming in and going out. These are only tested:
 
-Overflow is checked at run time. A floor of 100 by 100 squares with 20 stands and 40 shots takes about
-2 seconds, and one of 300 by 300 about 40.
+- That a valid scene is accepted, and that its rows, shots, ratios and sides are the ones you wrote.
+- Printing the report: which line it uses for each shot, the layout of the maps, the words for an
+  aim, and turning a pan into degrees.
+- What `--at` prints, and the exit code.
+- Which side, spots and aim are preferred. The grouping doesn't always find the fewest spots
+  possible.
+
+For those, the command is run on random scenes, and what it prints is compared with an independent
+ray caster. That also tests what the proofs take a ray, a square and a frame to be. The scenes have
+floors of up to 16 by 13, up to three conversations with and without a given side, and shots outside
+them. Mistakes in a scene, decimal ratios and large floors have fixed cases.
+
+It isn't proved that the program finishes, or that it never panics. Overflow is checked at run time,
+and so is that a pan with a left end has a right one. A floor of 100 by 100 squares with 20 stands
+and 40 shots takes about 2 seconds, and one of 300 by 300 about 40.
