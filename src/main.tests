@@ -101,6 +101,13 @@ test "a scene that can't be read is refused" with scenarios {
   })
 }
 
+test "a row of the floor isn't lost in the comment above it" with scenarios {
+  with_tool(() => {
+    expect run_command("- --at 1,1", input: "...A // door\r..=*\nshot ann 2 A\n")
+      == refusal("line 1: a line has to end with LF or CR LF")
+  })
+}
+
 test "--at gives each shot's aim, or the reason that it has none" with scenarios {
   with_tool(() => {
     expect run_command("hallway --at 2,1").stdout.lines() == [
