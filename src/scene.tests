@@ -1,3 +1,6 @@
+import random
+import ./random_scenes { random_scene }
+
 test "a shot belongs to the conversation above it, if there is one" {
   text = """
     A.B.C
@@ -29,6 +32,24 @@ fn mistake(text: Str) -> Text {
   }
 
   "accepted"
+}
+
+test "however a line ends, it's refused or no part of the scene is lost" (seed: u64) {
+  var rng = random.new(seed)
+  plain = random_scene(edit rng).written()
+  lines = plain.lines()
+  number = 1 + rng.below(lines.size - 1)
+  (above, below) = (lines[..number].join("\n"), lines[number..].join("\n"))
+  for comment in ["", "//", " // shot café 1 A", "\t//\t..* // door "] {
+    for ending in ["\n", "\r\n", "\r\r\n", "\n\n", "\n\u{c}\n"] {
+      expect parse("{above}{comment}{ending}{below}") == parse(plain)
+    }
+
+    // These are all of Unicode's other line breaks.
+    for ending in ["\r", "\u{b}", "\u{c}", "\u{85}", "\u{2028}", "\u{2029}"] {
+      expect mistake("{above}{comment}{ending}{below}").starts_with("{number}: ")
+    }
+  }
 }
 
 test "a scene that lacks a part is refused" {
