@@ -1,4 +1,5 @@
 // Reads a scene: a floor plan, and then the shots and conversations. README.md has the format.
+import unicode
 import ./axis { Axis, Side }
 import ./floor { Actor, Floor }
 import ./lens
@@ -50,14 +51,27 @@ pub fn parse(text: Str) -> Scene {
 
   var scene = Scene {}
   for index, line in text.trim_prefix("\u{feff}").lines() {
-    (content, _) = line.cut_text("//")
-    scene.add_line(content.trim_end()) catch e {
+    scene.add_line(without_comment(line)) catch e {
       fail InvalidScene { line_number: index + 1, message: e.message }
     }
   }
 
   if scene.missing_part() is some(message) { fail InvalidScene { line_number: none, message } }
   scene
+}
+
+fn without_comment(line: Str) -> Str {
+  // An editor may show what follows as a line of its own, which a comment would swallow.
+  if unicode.trim(line).chars.any(is_line_break) {
+    fail InvalidLine { message: "a line has to end with LF or CR LF" }
+  }
+
+  (content, _) = line.cut_text("//")
+  content.trim_end()
+}
+
+fn is_line_break(character: Char) -> Bool {
+  character is '\n'..='\r' | '\u{85}' | '\u{2028}' | '\u{2029}'
 }
 
 fn Scene.missing_part(self) -> Text? {
