@@ -89,3 +89,14 @@ test "a name can't be used again further down, past another conversation" {
   expect mistake("{above}\nshot {name} 1 A") == "7: there's already a shot named {name}"
   expect mistake("{above}\nconversation c A B right") == "7: there's already a conversation named c"
 }
+
+test "a conversation can't get a second side by having its accent typed another way" {
+  above = "A.B\nconversation caf\u{e9} A B left\nshot a 1 A"
+  expect mistake("{above}\nconversation cafe\u{301} A B right\nshot b 1 B")
+    == "4: there's already a conversation named caf\u{e9}"
+}
+
+test "a shot's name can't be used again by having its accent typed another way" {
+  expect mistake("A.B\nshot zoe\u{308} 1 A\nshot zo\u{eb} 1 B")
+    == "3: there's already a shot named zo\u{eb}"
+}
