@@ -104,8 +104,9 @@ fn Scene.add_line(edit self, line: Str) {
 }
 
 fn Scene.add_shot(edit self, words: [Str]) {
-  [name, ratio, _, ..] = words
+  [typed_name, ratio, _, ..] = words
     else fail InvalidLine { message: "expected shot NAME RATIO ACTOR..." }
+  name = read_name(typed_name)
   if @sequences.any(sequence => sequence.shots.any(shot => shot.name == name)) {
     fail InvalidLine { message: "there's already a shot named {name}" }
   }
@@ -125,7 +126,7 @@ fn Scene.add_shot(edit self, words: [Str]) {
   }
 
   if @sequences.is_empty() { @sequences.push(Sequence { conversation: none }) }
-  @sequences[@sequences.size - 1].shots.push(Shot { name: printable(name), lens: optics, actors })
+  @sequences[@sequences.size - 1].shots.push(Shot { name, lens: optics, actors })
 }
 
 fn Scene.add_conversation(edit self, words: [Str]) {
@@ -137,7 +138,7 @@ fn Scene.add_conversation(edit self, words: [Str]) {
   }
 
   // Two halves of one conversation could otherwise be given different sides.
-  name = printable(words[0])
+  name = read_name(words[0])
   if @sequences.any(sequence => sequence.conversation is some(other) and other.name == name) {
     fail InvalidLine { message: "there's already a conversation named {name}" }
   }
@@ -155,11 +156,12 @@ fn Scene.actor(self, letter: Str) -> Actor {
     else fail InvalidLine { message: "there's no actor '{letter}' on the floor plan" }
 }
 
-// Names are printed in the report, where a control character could redraw a map.
-fn printable(name: Str) -> Str {
-  if name.chars.any(character => character.is_unsafe_to_print()) {
+fn read_name(typed: Str) -> Text {
+  // Names are printed in the report, where a control character could redraw a map.
+  if typed.chars.any(character => character.is_unsafe_to_print()) {
     fail InvalidLine { message: "a name can't have control characters" }
   }
 
-  name
+  // An accented letter may be typed as one character or two, and it's the same name either way.
+  unicode.nfc(typed)
 }
