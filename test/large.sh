@@ -18,8 +18,22 @@ awk 'BEGIN {
   print "conversation talk A B"
   for (shot = 1; shot <= 40; shot++) print "shot s" shot, "36:" 14 + 3 * shot, (shot % 2 ? "A" : "A B")
 }' > stage
-"$PROGRAM" stage > out
-test "$(grep -c ' aim ' out)" = 40
+
+# Plans a stage, and prints the milliseconds of processor time that it took.
+time_stage() {
+  ("$PROGRAM" "$1" > out && times > spent) || return 1
+  test "$(grep -c ' aim ' out)" = 40 || return 1
+  awk -F '[ms]' 'NR == 2 { print int(60000 * $1 + 1000 * $2) }' spent
+}
+
+# The same shots shouldn't take much longer if each is a conversation of its own.
+awk '/^conversation/ { next } /^shot/ { print "conversation", $2, "A B" } { print }' stage > divided
+together=$(time_stage stage)
+apart=$(time_stage divided)
+if ! [ "$apart" -le $((4 * together)) ]; then
+  echo "40 conversations took $apart ms, and one with the same shots took $together ms"
+  exit 1
+fi
 
 # The longest sight lines and the most extreme lenses make the largest numbers.
 awk 'BEGIN {
