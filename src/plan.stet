@@ -4,6 +4,7 @@ import ./coverage { Coverage }
 import ./floor { Floor }
 import ./scene { Conversation, Scene, Sequence }
 import ./shots { Shot }
+import ./sight { View }
 import ./spots { Spot }
 
 // The half of the floor that a named conversation is shot from.
@@ -27,6 +28,9 @@ pub fn make(given: Scene) -> Plan {
     spots.times_placed(result.spots, shot)
       == spots.times_possible(all_coverages(result.sections), shot)
   }
+
+  // Views are most of the work, so more shots and conversations mustn't need more of them.
+  claim View.new.calls.size <= given.room.free.size
 
   sections = given.sequences.map(sequence => plan_sequence(sequence, given.room))
   Plan { sections, spots: spots.group(sections.flat_map(section => section.coverages)) }
