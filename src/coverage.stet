@@ -3,7 +3,7 @@ import ./axis { Half }
 import ./floor { Floor, Point }
 import ./rays { Ray }
 import ./shots { Setup, Shot }
-import ./sight { View }
+import ./sight { Location, View }
 
 pub data Coverage {
   shot: Shot,
@@ -45,13 +45,12 @@ pub spec fn Coverage.is_exact(self, room: Floor, half: Half?) -> Bool {
 }
 
 // Tries each shot from each free point.
-pub fn survey(room: Floor, wanted: [Shot]) -> List<Coverage> {
-  proved require every shot in wanted { shot.is_cast_from(room) }
-  claim are_sound(room, wanted, result)
-  claim every found in result { found.is_exact(room, none) }
+pub fn survey(location: Location, wanted: [Shot]) -> List<Coverage> {
+  proved require every shot in wanted { shot.is_cast_from(location.room) }
+  claim are_sound(location.room, wanted, result)
+  claim every found in result { found.is_exact(location.room, none) }
 
-  views = room.free.map(camera => View(room, camera))
-  wanted.map(shot => Coverage { shot, setups: usable_setups(shot, views) })
+  wanted.map(shot => Coverage { shot, setups: usable_setups(shot, location.views) })
 }
 
 fn usable_setups(shot: Shot, views: [View]) -> List<Setup> {

@@ -5,7 +5,7 @@ import ./lens { Lens }
 test "a half of the floor keeps its own positions and the neutral ones" {
   room = floor_of(["=.=", "A.B", "=.="])
   shot = Shot { name: "a", lens: Lens { width: 2, distance: 1 }, actors: [room.actors[0]] }
-  anywhere = survey(room, [shot])[0]
+  anywhere = survey(Location(room), [shot])[0]
   expect anywhere.setups.map(setup => setup.camera) == [at(2, 1), at(2, 2), at(2, 3)]
 
   line = Axis { from: room.actors[0], to: room.actors[1] }

@@ -4,7 +4,7 @@ import ./coverage { Coverage }
 import ./floor { Floor }
 import ./scene { Conversation, Scene, Sequence }
 import ./shots { Shot }
-import ./sight { View }
+import ./sight { Location, View }
 import ./spots { Spot }
 
 // The half of the floor that a named conversation is shot from.
@@ -32,7 +32,8 @@ pub fn make(given: Scene) -> Plan {
   // Views are most of the work, so more shots and conversations mustn't need more of them.
   claim View.new.calls.size <= given.room.free.size
 
-  sections = given.sequences.map(sequence => plan_sequence(sequence, given.room))
+  location = Location(given.room)
+  sections = given.sequences.map(sequence => plan_sequence(sequence, location))
   Plan { sections, spots: spots.group(sections.flat_map(section => section.coverages)) }
 }
 
@@ -95,11 +96,11 @@ spec fn reaches(section: Section, line: Axis, side: Side) -> Bool {
   }
 }
 
-fn plan_sequence(sequence: Sequence, room: Floor) -> Section {
-  proved require sequence.is_cast_from(room)
-  claim serves(result, sequence, room)
+fn plan_sequence(sequence: Sequence, location: Location) -> Section {
+  proved require sequence.is_cast_from(location.room)
+  claim serves(result, sequence, location.room)
 
-  anywhere = coverage.survey(room, sequence.shots)
+  anywhere = coverage.survey(location, sequence.shots)
   conversation = sequence.conversation else return Section { staging: none, coverages: anywhere }
   if conversation.side is some(side) { return staged(conversation, side, anywhere) }
 

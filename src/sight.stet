@@ -102,6 +102,19 @@ pub fn View.new(room: Floor, camera: Point) -> View {
   }
 }
 
+// A floor, with the view from each of its free points.
+pub type Location { pub readonly room: read Floor, pub readonly views: List<View> }
+  claim every view in @views { view.room == @room }
+  claim every point in @room.free {
+    any view in @views { view.camera == point }
+  }
+
+pub fn Location.new(room: Floor) -> Location {
+  claim result.room == room
+
+  Location { room, views: room.free.map(camera => View(room, camera)) }
+}
+
 fn has_clear_view(room: Floor, camera: Point, mark: Point) -> Bool {
   claim result == is_unobstructed(room, camera, mark)
 
