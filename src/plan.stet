@@ -29,6 +29,9 @@ pub fn make(given: Scene) -> Plan {
       == spots.times_possible(all_coverages(result.sections), shot)
   }
 
+  claim spots.are_grouped(all_coverages(result.sections), result.spots)
+  claim terminates
+
   // Views are most of the work, so more shots and conversations mustn't need more of them.
   claim View.new.calls.size <= given.room.free.size
 

@@ -27,12 +27,22 @@ pub fn group(coverages: [Coverage]) -> List<Spot> {
     times_placed(result, shot) == times_possible(coverages, shot)
   }
 
+  claim are_grouped(coverages, result)
+  claim terminates
+
   var chosen = List<Spot>(), waiting = copy coverages
   while waiting.any(found => found.is_possible()) {
     invariant every found in waiting { coverages.has(found) }
     invariant every shot: Shot {
       times_placed(chosen, shot) + times_possible(waiting, shot) == times_possible(coverages, shot)
     }
+
+    invariant are_grouped(coverages, chosen)
+    invariant every earlier in chosen {
+      every found in waiting { not found.offers(earlier.camera) }
+    }
+
+    decreases waiting.size
 
     (spot, left_over) = shoot_from(best_point(waiting), waiting)
     chosen.push(spot)
@@ -49,10 +59,27 @@ pub spec fn is_valid(coverages: [Coverage], spot: Spot) -> Bool {
   }
 }
 
+// The camera never moves to a spot whose shots could all have been taken from one earlier spot.
+pub spec fn are_grouped(coverages: [Coverage], chosen: [Spot]) -> Bool {
+  every index, spot in chosen {
+    spot.placements.size > 0
+      and every earlier in chosen[..index] { needs_a_move(coverages, earlier.camera, spot) }
+  }
+}
+
+spec fn needs_a_move(coverages: [Coverage], from: Point, spot: Spot) -> Bool {
+  any placement in spot.placements {
+    any found in coverages { found.shot == placement.shot and not found.offers(from) }
+  }
+}
+
 // Returns the shots that can be taken from a point, and those that are left over.
 fn shoot_from(camera: Point, waiting: [Coverage]) -> (Spot, List<Coverage>) {
   claim is_valid(waiting, result.0)
-  claim every found in result.1 { waiting.has(found) }
+  claim every found in result.1 { waiting.has(found) and not found.offers(camera) }
+  claim result.0.camera == camera
+  claim result.0.placements.size + result.1.size == waiting.size
+  claim (result.0.placements.size > 0) == any found in waiting { found.offers(camera) }
   claim every shot: Shot {
     result.0.placements.count(placement => placement.shot == shot) + times_possible(result.1, shot)
       == times_possible(waiting, shot)
@@ -73,6 +100,8 @@ data Merit { shot_count: Int = 0, least_pan: F64 = 180.0 }
 
 // Of the points that serve the most shots, the one whose tightest shot has the most room to pan.
 fn best_point(waiting: [Coverage]) -> Point {
+  claim any found in waiting { found.offers(result) }
+
   var merits = Map<Point, Merit>()
   for found in waiting {
     for setup in found.setups {
