@@ -11,6 +11,8 @@ import ./spots { Spot }
 
 // A map for each shot, and then the spots.
 pub fn whole(room: Floor, planned: Plan) -> Text {
+  claim terminates
+
   var paragraphs: List<Text> = [maps.legend], impossible = List<Text>()
   for section in planned.sections {
     if section.staging is some(staging) { paragraphs.push(conversation_heading(staging)) }
@@ -33,6 +35,7 @@ pub fn whole(room: Floor, planned: Plan) -> Text {
 // Each shot's aim from a free point, or why it has none.
 pub fn one_point(room: Floor, planned: Plan, camera: Point) -> Text {
   require room.free.has(camera)
+  claim terminates
 
   view = View(room, camera)
   var rows = List<List<Text>>()

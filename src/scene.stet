@@ -48,6 +48,7 @@ pub fn parse(text: Str) -> Scene {
   claim if succeeds { result.is_cast_from_floor() }
   claim if succeeds { result.room.is_as_drawn() }
   claim if succeeds { result.has_distinct_names() }
+  claim terminates
 
   var scene = Scene {}
   for index, line in text.trim_prefix("\u{feff}").lines() {
