@@ -5,6 +5,13 @@ test "a ratio may have decimals, or be a lone number" {
   expect parse("0.01:1000") == Lens { width: 1, distance: 100_000 }
 }
 
+fn written(hundredths: Term) -> Text { "{hundredths / 100}.{(hundredths % 100).zero_pad(2)}" }
+
+test "any ratio in range is read exactly" (width: Term, distance: Term) {
+  expect parse("{written(width)}:{written(distance)}") == Lens { width, distance }
+  expect parse(written(width)) == Lens { width, distance: 100 }
+}
+
 test "a ratio that's malformed or out of range is refused" {
   expect parse(each("", ":", "1:", ":1", "0:1", "1:0", "-1:2", "1:2:3", "50mm", "1.234", "1000.01"))
     is none
