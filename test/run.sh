@@ -18,13 +18,22 @@ expect_text() {
   grep -qF -- "$2" "$1" || { echo "expected '$2' in $1, but got: $(cat "$1")"; exit 1; }
 }
 
+# Sends the report for a scene to a full disk, where the system has a device that acts as one.
+expect_lost_report() {
+  [ -c /dev/full ] || return 0
+  expect_exit 101 sh -c '"$0" "$1" > /dev/full' "$PROGRAM" "$1"
+  expect_text err 'standard output'
+}
+
 printf 'A.B\nconversation talk A B\nshot ann 2:1 A\n' > in
 expect_exit 0 "$PROGRAM" in
 expect_text out 'ann  neutral  aim 1 west'
+expect_lost_report in
 
 echo 'shot both 2:1 A B' >> in
 expect_exit 1 "$PROGRAM" - < in
 expect_text out 'No position for: both'
+expect_lost_report in
 
 expect_exit 2 "$PROGRAM" missing
 expect_text err 'no such file or folder'
