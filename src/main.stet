@@ -29,6 +29,11 @@ fn refuse(message: Str) -> u8 {
 }
 
 fn main() -> u8 {
+  // A plan's exit code is only given once its report has been written.
+  claim if result <= 1 {
+    after plan.make(_) returned _ { io.write_stdout returned _ }
+  }
+
   options = cli.read<Options>("camera-spots") catch e { return cli.report(e) }
   given = read_scene(options.scene) catch e {
     return match e {
