@@ -1,6 +1,7 @@
 // camera-spots SCENE [--at COLUMN,ROW]
 //
-// Exits with 1 if some shot has no position, and with 2 if the scene or the command line is wrong.
+// Exits with 1 if some shot has no position, with 2 if the scene or the command line is wrong, and
+// with 101 or 141 if the report can't be written.
 import cli
 import io
 import system
@@ -28,6 +29,11 @@ fn refuse(message: Str) -> u8 {
   io.report(2, "camera-spots: {system.unquoted_line(message)}")
 }
 
+// These are the runtime's own codes for a closed pipe and for lost output.
+fn report_lost_output(failure: io.Error) -> u8 {
+  if failure.reason is :closed { 141 } else { io.report(101, "camera-spots: {failure}") }
+}
+
 fn main() -> u8 {
   // A plan's exit code is only given once its report has been written.
   claim if result <= 1 {
@@ -47,10 +53,12 @@ fn main() -> u8 {
   }
 
   planned = plan.make(given)
-  Console.print(match options.at {
+  text = match options.at {
     some(camera) => report.one_point(given.room, planned, camera)
     none => report.whole(given.room, planned)
-  })
+  }
+
+  io.write_stdout("{text}\n") catch e { return report_lost_output(e) }
 
   if planned.is_complete() { 0 } else { 1 }
 }

@@ -35,6 +35,11 @@ expect_exit 1 "$PROGRAM" - < in
 expect_text out 'No position for: both'
 expect_lost_report in
 
+# A pipe whose reader has gone ends the command quietly.
+mkfifo pipe
+expect_exit 141 sh -c 'exec 3<> pipe > pipe 3<&-; "$0" in' "$PROGRAM"
+test ! -s err
+
 expect_exit 2 "$PROGRAM" missing
 expect_text err 'no such file or folder'
 
