@@ -7,15 +7,25 @@ The spec leaves these open. Each says what the program does today.
 - **How big is an actor or a stand?** Each fills its square of the grid, and the camera is a point
   at the center of its own. So a face alone, with the shoulders cropped, isn't a shot that it finds.
 - **What is the lens's ratio a ratio of?** The width of the picture to its distance from the camera,
-  which is also the sensor's width to the focal length.
+  which is also the sensor's width to the focal length. So a lone `50` is taken as 50:1, which sees
+  nearly half a turn, and not as a 50 mm lens. The alternative is to insist on both numbers.
 - **What can hide equipment?** Only walls. A stand behind an actor counts as in view, since people
   move and stands are tall.
 - **May an actor who isn't required be in the picture?** Yes, so long as they cover no part of one
   who is.
-- **Who picks a conversation's side?** The scene may. If it doesn't, the program does.
+- **Who picks a conversation's side?** The scene may. If it doesn't, the program does, for each
+  conversation by itself. So two conversations may get opposite sides, even with the same speakers,
+  and need two spots where one would do. The alternative is to pick all the sides together.
 - **May a neutral point be used?** Yes, whichever side the conversation is shot from.
 - **Must the shots be grouped into the fewest spots possible?** No. The spot that takes the most
-  shots is chosen first, and so on, which now and then uses more spots than it has to.
+  shots is chosen first, and so on, which now and then uses more spots than it has to. The
+  first spot may even turn out to be needless: on the kitchen's floor, `36:85 B`, `36:135 A`,
+  `36:200 A` and `36:200 B` get three spots, and the last two would do. The alternatives are to drop
+  such a spot, or to search for the fewest, which can be slow.
+- **Should a setup have a margin for error?** It has none. A point counts even if just one exact aim
+  works, with a stand touching the frame's edge, and it's made a spot if it serves the most shots.
+  The words "no room to pan" cover that, and also pans of up to a fifth of a degree. The alternative
+  is a least pan for a spot, which could mean more spots.
 
 ## Rules that must always hold
 
@@ -32,15 +42,18 @@ The spec leaves these open. Each says what the program does today.
 - An actor may touch the frame's edge from inside, and a stand may touch it from outside.
 - Nothing shows between two walls that meet at a corner. Beyond the plan's edge there's nothing.
 - The program picks the side that allows more of a conversation's shots, then the one that needs
-  fewer spots for them, then the one with more positions, and then the left.
+  fewer spots as it groups them, then the one with more positions, and then the left.
 - A shot that only works from across the line is reported as having no position.
 - Of the points that serve equally many shots, the spot is the one whose tightest shot has the most
   room to pan. A spot may serve shots from several conversations.
 - The aim is in the middle third of the pan. If the pan is under a fifth of a degree, it may be at the
   left end. A pan's ends are rounded inward to a tenth of a degree, and if they then meet or cross,
   it has "no room to pan".
-- A name is one word. No two shots share one, and no two conversations do.
-- The floor plan's rows are equally long and not indented. `//` begins a comment on any line.
+- A name is one word. No two shots share one, and no two conversations do. Case counts, so `1a` and
+  `1A` differ, but whether an accented letter is typed as one character or two doesn't.
+- The floor plan's rows are equally long and not indented. `//` begins a comment on any line. Blank
+  lines are skipped, even between rows.
+- Lines end with LF or CR LF. One with any other line break inside it is refused, even in a comment.
 - A scene with no shots is refused, and so is a conversation with none.
 - `--at` gives the first reason that applies: an obstructed actor, too narrow a lens, equipment in
   view, and then the line. Of several obstructed actors, it names the one that the shot lists first.

@@ -8,6 +8,7 @@ taken from the same spot.
     tmp/camera-spots examples/kitchen.scene
 
 It exits with 1 if some shot has no position, and with 2 if the scene or the command line is wrong.
+If the report can't be written, it says so and exits with 101, or quietly with 141 for a closed pipe.
 Give `-` in place of a file to read the scene from standard input.
 
 ## Writing a scene
@@ -99,30 +100,36 @@ meeting a wall first. These are proved of the plan for any scene:
   conversation's, and its setups are on that side or neutral. Shots outside a conversation are kept
   to no side.
 - Each shot that has a position is in exactly one group, with one of its own setups at that spot.
+- No group is empty, and none could be taken whole from one earlier group's spot.
 
 These are proved of the steps before and after the plan:
 
 - In a scene that's accepted, the free points, walls, stands and marks are just those in the rows
   that were read. Each actor and speaker has a mark there. No two shots share a name, and no two
-  conversations do.
+  conversations do. That both ways of typing an accent make one name is only tested.
 - For a given line, a point's label is `neutral` just when it's exactly on the line, and is
   otherwise the side that it's on. For a given shot and line, each point gets the `o`, `n`, `:` or
   `x` that the legend says, or none.
+- Once there's a plan, the command exits with 0 or 1 only if its write to standard output succeeded.
 
 The proofs stop at text, both coming in and going out. These are only tested:
 
 - That a valid scene is accepted, and that its rows, shots, ratios and sides are the ones you wrote.
-- Printing the report: which line it uses for each shot, the layout of the maps, the words for an
-  aim, and turning a pan into degrees.
-- What `--at` prints, and the exit code.
+- Printing the report: which line it uses for each shot, the count of positions, the layout of the
+  maps, the words for an aim, and turning a pan into degrees.
+- What `--at` prints, and the rest of the exit code's rules.
 - Which side, spots and aim are preferred. The grouping doesn't always find the fewest spots
   possible.
 
 For those, the command is run on random scenes, and what it prints is compared with an independent
 ray caster. That also tests what the proofs take a ray, a square and a frame to be. The scenes have
 floors of up to 16 by 13, up to three conversations with and without a given side, and shots outside
-them. Mistakes in a scene, decimal ratios and large floors have fixed cases.
+them. Comments, line endings and decimal ratios have random tests of their own. Mistakes in a scene
+and large floors have fixed cases.
 
-It isn't proved that the program finishes, or that it never panics. Overflow is checked at run time,
-and so is that a pan with a left end has a right one. A floor of 100 by 100 squares with 20 stands
-and 40 shots takes about 2 seconds, and one of 300 by 300 about 40.
+Parsing a scene, planning it and putting the plan into words are proved to finish, but not to be
+free of panics. Overflow is checked at run time, and so is that a pan with a left end has a right one.
+
+A floor of 100 by 100 squares with a wall around it, 20 stands and 40 shots takes a second or two,
+however many conversations it has. One of 300 by 300 takes about 20 times as long, and half a
+gigabyte. The time grows with the free points times the stands times the squares of wall.

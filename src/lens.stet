@@ -4,7 +4,8 @@ import ./rays { Ray }
 
 type WrittenTerm = Decimal(2)
 
-// One side of a lens's ratio, in hundredths. The limit keeps the exact geometry within an Int.
+// One side of a lens's ratio, in hundredths. The limit keeps the exact geometry within an Int, for
+// sight lines of up to 90 million squares.
 type Term = Int where 1 <= it <= 100_000
 
 // The picture is `width` across at `distance` from the camera.
