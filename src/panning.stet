@@ -229,7 +229,7 @@ proof fn edges(optics: Lens, aim: Ray, other: Ray) {
   prove swing(right, optics.right_edge(other)) == scale * swing(aim, other)
 
   spec length_squared = aim.east * aim.east + aim.north * aim.north
-  prove if optics.sees(aim, other) { length_squared > 0 }
+  prove if optics.sees(aim, other) { length_squared > 0 }  // An aim of no length sees nothing.
 
   // So a frame is under half a turn, however wide the lens.
   prove swing(left, right) == 4 * optics.distance * optics.width * length_squared

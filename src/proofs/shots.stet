@@ -22,14 +22,14 @@ proof fn pan_is_exact(framing: Framing, first: Ray, last: Ray) {
   claim every aim: Ray { rays.is_between(first, aim, last) == framing.fits(aim) }
 
   spec anchor = framing.wanted[0].near_left(first)
-  prove framing.wanted[0].surrounds(anchor)
+  prove framing.wanted[0].surrounds(anchor)  // So every aim that fits sees it.
   stays_between_stops(framing, first, last, last, anchor)
 
   // Nothing beyond the stops fits.
   prove every aim: Ray {
     if framing.fits(aim) { rays.is_between(first, aim, last) }
   } by {
-    stays_between_stops(framing, first, aim, last, anchor)
+    stays_between_stops(framing, first, aim, last, anchor)  // All three aims see the anchor.
   }
 
   prove every aim: Ray {
