@@ -16,6 +16,18 @@ const hallway = """
   shot both 1:2 A B
   """
 
+const kitchen = """
+  ##############
+  #*...........#
+  #............#
+  #...A.==.B...#
+  #.....==.....#
+  #............#
+  #*..........*#
+  #............#
+  #####..#######
+  """
+
 fn with_tool(commands: fn()) {
   scenarios.run(main, autostart: false, files: [("hallway", hallway)], commands)
 }
@@ -98,6 +110,31 @@ test "a scene that can't be read is refused" with scenarios {
     expect run_command("x") == refusal("\"x\": no such file or folder")
     expect run_command("-", input: "A.\nshot ben 1 B")
       == refusal("line 2: there's no actor 'B' on the floor plan")
+  })
+}
+
+test "a focal length alone is refused, and isn't taken for a ratio" with scenarios {
+  advice =
+    "alone is too wide for a ratio: give the sensor's width and the focal length, as in 36:50"
+  with_tool(() => {
+    expect run_command("-", input: "{kitchen}\nshot ann 50 A\n")
+      == refusal("line 10: '50' {advice}")
+    expect run_command("-", input: ".......\n..A.B..\n.......\nshot wide 4.01 A\n")
+      == refusal("line 4: '4.01' {advice}")
+  })
+}
+
+test "a lone number up to 4 is a ratio, and so is 50:1" with scenarios {
+  input = ".......\n..A.B..\n.......\nshot wide 4 A\nshot normal 0.72 A\nshot odd 50:1 A\n"
+  expected = """
+    From 3,3
+      wide    -  aim 1 north (pan 341.6° to 18.4°)
+      normal  -  no: the lens is too narrow
+      odd     -  aim 1 north (pan 317.3° to 42.7°)
+    """
+  with_tool(() => {
+    expect run_command("- --at 3,3", input)
+      == CommandResult { exit_code: 0, stdout: "{expected}\n" }
   })
 }
 
