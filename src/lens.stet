@@ -11,6 +11,11 @@ type Term = Int where 1 <= it <= 100_000
 // The picture is `width` across at `distance` from the camera.
 pub data Lens { width: Term, distance: Term }
 
+// A lone number above 4 is most likely in millimeters, and a plan for it as a ratio would be false.
+pub spec fn is_focal_length(text: Str) -> Bool {
+  not text.has(':') and WrittenTerm.read(text) is some(number) and number.units > 400
+}
+
 // Reads a ratio such as "36:50" or "24.89:35". A lone number, such as "0.72", is a ratio to 1.
 pub fn parse(text: Str) -> Lens? {
   (before, after) = text.cut(':')

@@ -91,6 +91,7 @@ fn Scene.add_line(edit self, line: Str) {
   claim if succeeds and (old self).is_cast_from_floor() { @is_cast_from_floor() }
   claim if succeeds and (old @room).is_as_drawn() { @room.is_as_drawn() }
   claim if succeeds and (old self).has_distinct_names() { @has_distinct_names() }
+  claim if line.words().list() is ["shot", _, ratio, ..] and lens.is_focal_length(ratio) { fails }
 
   words = line.words().list()
   match words {
