@@ -6,9 +6,6 @@ The spec leaves these open. Each says what the program does today.
 
 - **How big is an actor or a stand?** Each fills its square of the grid, and the camera is a point
   at the center of its own. So a face alone, with the shoulders cropped, isn't a shot that it finds.
-- **What is the lens's ratio a ratio of?** The width of the picture to its distance from the camera,
-  which is also the sensor's width to the focal length. So a lone `50` is taken as 50:1, which sees
-  nearly half a turn, and not as a 50 mm lens. The alternative is to insist on both numbers.
 - **What can hide equipment?** Only walls. A stand behind an actor counts as in view, since people
   move and stands are tall.
 - **May an actor who isn't required be in the picture?** Yes, so long as they cover no part of one
@@ -36,6 +33,7 @@ The spec leaves these open. Each says what the program does today.
 5. The camera is only put on free floor.
 6. If some aim works from a free point on an allowed side, that point is on the map.
 7. Every shot that can be taken is in exactly one group, at a spot from which it works.
+8. A lone number above 4, given as a shot's ratio, never gives a plan.
 
 ## Other rules
 

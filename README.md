@@ -43,6 +43,7 @@ A scene is a floor plan, with north at the top, and then the shots. This is exam
 - `shot NAME RATIO ACTOR...` asks for a picture of those actors. The ratio is the picture's width to
   its distance, which is the same as the sensor's width to the focal length. So a 50 mm lens on a
   36 mm sensor is `36:50`, or `0.72`. Each number is from 0.01 to 1000, with two decimals at most.
+  A lone number has to be 4 or less, so that a focal length such as `50` is never taken for a ratio.
 - `conversation NAME SPEAKER SPEAKER` keeps the shots below it, up to the next conversation, on one
   side of the line through the speakers. To choose the side yourself, add `left` or `right`, which
   is the first speaker's as they face the second. Shots that belong to no conversation go first.

@@ -16,13 +16,26 @@ pub spec fn is_focal_length(text: Str) -> Bool {
   not text.has(':') and WrittenTerm.read(text) is some(number) and number.units > 400
 }
 
-// Reads a ratio such as "36:50" or "24.89:35". A lone number, such as "0.72", is a ratio to 1.
-pub fn parse(text: Str) -> Lens? {
-  (before, after) = text.cut(':')
-  Lens { width: try parse_term(before), distance: try parse_term(after else "1") }
+pub table RatioError | complaint: Str {
+  malformed          | "isn't a ratio such as 36:50, of numbers from 0.01 to 1000 with two decimals at most"
+  focal_length       | "alone is too wide for a ratio: give the sensor's width and the focal length, as in 36:50"
 }
 
-fn parse_term(text: Str) -> Term? { Term.of((try WrittenTerm.read(text)).units) }
+const widest_lone_term: Term = 400
+
+// Reads a ratio such as "36:50" or "24.89:35". A lone number up to 4, such as "0.72", is a ratio
+// to 1.
+pub fn parse(text: Str) -> Lens {
+  (before, after) = text.cut(':')
+  width = parse_term(before)
+  if after is none and width > widest_lone_term { fail RatioError.focal_length }
+  Lens { width, distance: parse_term(after else "1") }
+}
+
+fn parse_term(text: Str) -> Term {
+  number = WrittenTerm.read(text) else fail RatioError.malformed
+  Term.of(number.units) else fail RatioError.malformed
+}
 
 // Whether a ray is in the picture: it strays from the aim by less than half the picture's width.
 pub spec fn Lens.sees(self, aim: Ray, ray: Ray) -> Bool {

@@ -9,12 +9,18 @@ fn written(hundredths: Term) -> Text { "{hundredths / 100}.{(hundredths % 100).z
 
 test "any ratio in range is read exactly" (width: Term, distance: Term) {
   expect parse("{written(width)}:{written(distance)}") == Lens { width, distance }
-  expect parse(written(width)) == Lens { width, distance: 100 }
+  if width <= 400 {
+    expect parse(written(width)) == Lens { width, distance: 100 }
+  } else {
+    expect parse(written(width)) fails :focal_length
+  }
 }
 
 test "a ratio that's malformed or out of range is refused" {
-  expect parse(each("", ":", "1:", ":1", "0:1", "1:0", "-1:2", "1:2:3", "50mm", "1.234", "1000.01"))
-    is none
+  expect parse(
+    each("", ":", "1:", ":1", "0:1", "1:0", "-1:2", "1:2:3", "50mm", "1.234", "1000.01")
+  ) fails :malformed
+  expect parse(each("50:", "50:0", "50:1001", "-50", "4.001")) fails :malformed
 }
 
 test "a picture twice as wide as its distance spans a right angle" {

@@ -113,9 +113,7 @@ fn Scene.add_shot(edit self, words: [Str]) {
     fail InvalidLine { message: "there's already a shot named {name}" }
   }
 
-  optics = lens.parse(ratio) else fail InvalidLine {
-    message: "'{ratio}' isn't a ratio such as 36:50, of numbers from 0.01 to 1000 with two decimals at most",
-  }
+  optics = lens.parse(ratio) catch e { fail InvalidLine { message: "'{ratio}' {e.complaint}" } }
 
   var actors = List<Actor>()
   for letter in words[2..] {

@@ -69,6 +69,8 @@ test "a mistake in a shot is reported with its line" {
   expect mistake("A.B\nshoot a 1 A") == "2: expected 'shot' or 'conversation'"
   expect mistake("A.B\nshot a 1") == "2: expected shot NAME RATIO ACTOR..."
   expect mistake("A.B\nshot a 50mm A").starts_with("2: '50mm' isn't a ratio")
+  expect mistake("A.B\nshot a 1000.01 A")
+    == "2: '1000.01' isn't a ratio such as 36:50, of numbers from 0.01 to 1000 with two decimals at most"
   expect mistake("A.B\nshot a 1 C") == "2: there's no actor 'C' on the floor plan"
   expect mistake("A.B\nshot a 1 A A") == "2: actor A is listed twice"
   expect mistake("A.B\nshot a\u{1b} 1 A") == "2: a name can't have control characters"

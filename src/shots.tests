@@ -5,7 +5,7 @@ import ./ray_caster { Panorama }
 // Seeks a shot of everyone on the floor.
 fn outcome(ratio: Str, camera: Point, rows: [Str]) -> Outcome {
   room = floor_of(rows)
-  optics = lens.parse(ratio) else panic("the test's ratio is valid")
+  optics = lens.parse(ratio)
   Shot { name: "test", lens: optics, actors: room.actors }.seek(View(room, camera))
 }
 
