@@ -30,6 +30,7 @@ pub fn make(given: Scene) -> Plan {
   }
 
   claim spots.are_grouped(all_coverages(result.sections), result.spots)
+  claim spots.are_all_needed(all_coverages(result.sections), result.spots)
   claim terminates
 
   // Views are most of the work, so more shots and conversations mustn't need more of them.

@@ -28,6 +28,7 @@ pub fn group(coverages: [Coverage]) -> List<Spot> {
   }
 
   claim are_grouped(coverages, result)
+  claim are_all_needed(coverages, result)
   claim terminates
 
   var chosen = List<Spot>(), waiting = copy coverages
@@ -70,6 +71,18 @@ pub spec fn are_grouped(coverages: [Coverage], chosen: [Spot]) -> Bool {
 spec fn needs_a_move(coverages: [Coverage], from: Point, spot: Spot) -> Bool {
   any placement in spot.placements {
     any found in coverages { found.shot == placement.shot and not found.offers(from) }
+  }
+}
+
+// Each spot has a shot that can be taken from none of the others.
+pub spec fn are_all_needed(coverages: [Coverage], chosen: [Spot]) -> Bool {
+  every index, spot in chosen {
+    any placement in spot.placements {
+      any found in coverages {
+        found.shot == placement.shot
+          and every at, other in chosen { found.offers(other.camera) == (at == index) }
+      }
+    }
   }
 }
 

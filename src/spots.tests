@@ -1,3 +1,4 @@
+import random
 import ./angles { Vector }
 import ./floor { Actor }
 import ./helpers { at }
@@ -39,4 +40,26 @@ test "room to pan settles a tie" {
 test "a shot with no position is in no group" {
   expect grouped([]) == []
   expect grouped([usable_from("a", []), usable_from("b", [2])]) == ["2,1 b"]
+}
+
+// Many shots with few positions each, since that's when the first spots turn out to be needless.
+fn random_positions(edit rng: random.Rng) -> List<List<Size>> {
+  var positions = List<List<Size>>()
+  for _ in 0..rng.below(16) {
+    var columns: List<Size> = [1, 2, 3, 4, 5, 6, 7]
+    rng.shuffle(edit columns)
+    positions.push(columns.first_items(rng.below(4)))
+  }
+
+  positions
+}
+
+test "each spot has a shot that can be taken from no other" (seed: u64) {
+  var rng = random.new(seed)
+  positions = random_positions(edit rng)
+  coverages = List.filled_by(positions.size, shot => usable_from("{shot}", positions[shot]))
+  columns = group(coverages).map(spot => spot.camera.column)
+  for column in columns {
+    expect positions.any(usable => columns.filter(other => usable.has(other)) == [column])
+  }
 }
