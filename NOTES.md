@@ -14,11 +14,6 @@ The spec leaves these open. Each says what the program does today.
   conversation by itself. So two conversations may get opposite sides, even with the same speakers,
   and need two spots where one would do. The alternative is to pick all the sides together.
 - **May a neutral point be used?** Yes, whichever side the conversation is shot from.
-- **Must the shots be grouped into the fewest spots possible?** No. The spot that takes the most
-  shots is chosen first, and so on, which now and then uses more spots than it has to. The
-  first spot may even turn out to be needless: on the kitchen's floor, `36:85 B`, `36:135 A`,
-  `36:200 A` and `36:200 B` get three spots, and the last two would do. The alternatives are to drop
-  such a spot, or to search for the fewest, which can be slow.
 - **Should a setup have a margin for error?** It has none. A point counts even if just one exact aim
   works, with a stand touching the frame's edge, and it's made a spot if it serves the most shots.
   The words "no room to pan" cover that, and also pans of up to a fifth of a degree. The alternative
@@ -32,18 +27,26 @@ The spec leaves these open. Each says what the program does today.
 4. A point is labeled neutral when it's exactly on that line, and only then.
 5. The camera is only put on free floor.
 6. If some aim works from a free point on an allowed side, that point is on the map.
-7. Every shot that can be taken is in exactly one group, at a spot from which it works.
+7. Every shot that can be taken is in exactly one group, at a spot from which it works, and never
+   across its line.
 8. A lone number above 4, given as a shot's ratio, never gives a plan.
+9. No spot is needless: each has a shot that can be taken from no other listed spot.
 
 ## Other rules
 
 - An actor may touch the frame's edge from inside, and a stand may touch it from outside.
 - Nothing shows between two walls that meet at a corner. Beyond the plan's edge there's nothing.
 - The program picks the side that allows more of a conversation's shots, then the one that needs
-  fewer spots as it groups them, then the one with more positions, and then the left.
+  fewer spots once the needless ones are dropped, then the one with more positions, and then the left.
 - A shot that only works from across the line is reported as having no position.
-- Of the points that serve equally many shots, the spot is the one whose tightest shot has the most
-  room to pan. A spot may serve shots from several conversations.
+- The point that serves the most shots is the first spot, and so on for the shots that are left. Of
+  the points that serve equally many, it's the one whose tightest shot has the most room to pan. A
+  spot may serve shots from several conversations.
+- Then, once through from first to last, a spot is dropped if every shot that has a position has one
+  among the other spots that remain. A point across a shot's line isn't a position for it. The spots
+  needn't be the fewest possible.
+- The spots that remain keep their order, and are numbered from 1 with no gaps. Each shot goes to the
+  lowest-numbered one that's a position for it, and a spot lists its shots in the scene's order.
 - The aim is in the middle third of the pan. If the pan is under a fifth of a degree, it may be at the
   left end. A pan's ends are rounded inward to a tenth of a degree, and if they then meet or cross,
   it has "no room to pan".

@@ -101,7 +101,8 @@ meeting a wall first. These are proved of the plan for any scene:
   conversation's, and its setups are on that side or neutral. Shots outside a conversation are kept
   to no side.
 - Each shot that has a position is in exactly one group, with one of its own setups at that spot.
-- No group is empty, and none could be taken whole from one earlier group's spot.
+- No spot is needless: each has a shot that can be taken from no other listed spot.
+- Each shot is at the first of the listed spots from which it can be taken.
 
 These are proved of the steps before and after the plan:
 
@@ -119,8 +120,8 @@ The proofs stop at text, both coming in and going out. These are only tested:
 - Printing the report: which line it uses for each shot, the count of positions, the layout of the
   maps, the words for an aim, and turning a pan into degrees.
 - What `--at` prints, and the rest of the exit code's rules.
-- Which side, spots and aim are preferred. The grouping doesn't always find the fewest spots
-  possible.
+- Which side, spots and aim are preferred, which spots are dropped, and the order of the spots and
+  their shots. The grouping doesn't always find the fewest spots possible.
 
 For those, the command is run on random scenes, and what it prints is compared with an independent
 ray caster. That also tests what the proofs take a ray, a square and a frame to be. The scenes have

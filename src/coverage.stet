@@ -89,4 +89,10 @@ pub fn Coverage.setup_at(self, camera: Point) -> Setup? {
   @setups.first_where(setup => setup.camera == camera)
 }
 
+pub fn Coverage.works_from_any(self, points: [Point]) -> Bool {
+  claim result == any point in points { @offers(point) }
+
+  points.any(point => @setup_at(point) is not none)
+}
+
 pub fn Coverage.is_possible(self) -> Bool { not @setups.is_empty() }

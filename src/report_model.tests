@@ -108,14 +108,30 @@ fn may_pick(given: Scene, anywhere: [Positions], side: Str) -> Bool {
 
 fn merits(allowed: [Positions]) -> List<(Int, Int, Int)> {
   waiting = possible(allowed)
-  spot_counts(waiting).map(count => (waiting.size, -count, waiting.sum(found => found.pans.size)))
+  position_count = waiting.sum(found => found.pans.size)
+  spot_choices(waiting).map(spots => (waiting.size, -spots.size, position_count))
 }
 
-fn spot_counts(waiting: [Positions]) -> List<Int> {
-  if waiting.is_empty() { return [0] }
+// The spots for these shots, for each way of settling the ties.
+fn spot_choices(shots: [Positions]) -> List<List<Square>> {
+  first_choices(shots).map(spots => after_dropping(shots, spots))
+}
+
+fn first_choices(waiting: [Positions]) -> List<List<Square>> {
+  if waiting.is_empty() { return [[]] }
   best_squares(waiting).flat_map(square => {
-    spot_counts(waiting.filter(found => not found.pans.has(square))).map(count => count + 1)
+    first_choices(waiting.filter(found => not found.pans.has(square))).map(rest => [square] + rest)
   })
+}
+
+fn after_dropping(shots: [Positions], spots: [Square]) -> List<Square> {
+  var remaining = copy spots
+  for spot in spots {
+    others = remaining.filter(other => other != spot)
+    if shots.all(found => others.any(other => found.pans.has(other))) { remaining = others }
+  }
+
+  remaining
 }
 
 // Of the squares that serve the most shots, those whose tightest shot has the most room to pan.
@@ -186,12 +202,14 @@ fn check_spots(given: Scene, take waiting: List<Positions>, paragraphs: [Text]) 
     return
   }
 
+  headings = paragraphs[1..].map(paragraph => "{paragraph.lines()[0]}")
+  choices = spot_choices(waiting)
+  spots = choices.first_where(choice => spot_headings(choice) == headings)
+    else panic("the spots are chosen by the rules")
+
   var numbers = Map<Square, Text>()
-  for number in 1..paragraphs.size {
-    lines = paragraphs[number].lines()
-    camera = best_squares(waiting)
-        .first_where(square => lines[0] == "Spot {number} at {square.column},{square.row}")
-      else panic("a spot is one of the best squares")
+  for number in 1..=spots.size {
+    (camera, lines) = (spots[number - 1], paragraphs[number].lines())
     numbers[camera] = "{number}"
 
     served = waiting.filter(found => found.pans.has(camera))
@@ -206,6 +224,13 @@ fn check_spots(given: Scene, take waiting: List<Positions>, paragraphs: [Text]) 
 
   expect waiting.is_empty()
   expect paragraphs[0] == "Camera spots\n{drawing(given, numbers)}"
+}
+
+fn spot_headings(spots: [Square]) -> List<Text> {
+  List.filled_by(
+    spots.size,
+    index => "Spot {index + 1} at {spots[index].column},{spots[index].row}",
+  )
 }
 
 // Checks that a row begins with this shot and side, and returns the rest of it.

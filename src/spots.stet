@@ -20,7 +20,6 @@ pub spec fn times_possible(coverages: [Coverage], shot: Shot) -> Int {
   coverages.count(found => found.shot == shot and found.setups.size > 0)
 }
 
-// Takes the point that serves the most shots, and repeats that for the shots that are left.
 pub fn group(coverages: [Coverage]) -> List<Spot> {
   claim every spot in result { is_valid(coverages, spot) }
   claim every shot: Shot {
@@ -31,26 +30,104 @@ pub fn group(coverages: [Coverage]) -> List<Spot> {
   claim are_all_needed(coverages, result)
   claim terminates
 
-  var chosen = List<Spot>(), waiting = copy coverages
+  place_shots(coverages, without_needless(coverages, pick_points(coverages)))
+}
+
+// Takes the point that serves the most shots, and repeats that for the shots that are left.
+fn pick_points(coverages: [Coverage]) -> List<Point> {
+  claim are_enough(coverages, result)
+
+  var points = List<Point>(), waiting = copy coverages
   while waiting.any(found => found.is_possible()) {
+    invariant every found in coverages {
+      waiting.has(found) or any point in points { found.offers(point) }
+    }
+
+    decreases waiting.size
+
+    camera = best_point(waiting)
+    points.push(camera)
+    waiting.retain(found => not found.works_from_any([camera]))
+  }
+
+  points
+}
+
+// One pass is enough, since dropping a point can't make one that was kept needless.
+fn without_needless(coverages: [Coverage], points: [Point]) -> List<Point> {
+  proved require are_enough(coverages, points)
+  claim are_enough(coverages, result)
+  claim every index in 0..result.size { is_needed(coverages, result, index) }
+
+  var kept = List<Point>()
+  for index, point in points {
+    invariant are_enough(coverages, kept + points[index..])
+    invariant every at in 0..kept.size { is_needed(coverages, kept + points[index..], at) }
+
+    is_only_position = coverages.any(found => {
+      found.works_from_any([point])
+        and not found.works_from_any(kept)
+        and not found.works_from_any(points[index + 1..])
+    })
+
+    if is_only_position { kept.push(point) }
+  }
+
+  kept
+}
+
+// Gives each shot to the first of the points that it can be taken from.
+fn place_shots(coverages: [Coverage], points: [Point]) -> List<Spot> {
+  proved require are_enough(coverages, points)
+  proved require every index in 0..points.size { is_needed(coverages, points, index) }
+  claim every spot in result { is_valid(coverages, spot) }
+  claim every shot: Shot {
+    times_placed(result, shot) == times_possible(coverages, shot)
+  }
+
+  claim are_grouped(coverages, result)
+  claim are_all_needed(coverages, result)
+
+  var chosen = List<Spot>(), waiting = copy coverages
+  for index, camera in points {
+    invariant chosen.size == index and every at, spot in chosen { spot.camera == points[at] }
     invariant every found in waiting { coverages.has(found) }
+    invariant every found in coverages {
+      waiting.has(found) == every earlier in points[..index] { not found.offers(earlier) }
+    }
+
     invariant every shot: Shot {
       times_placed(chosen, shot) + times_possible(waiting, shot) == times_possible(coverages, shot)
     }
 
     invariant are_grouped(coverages, chosen)
-    invariant every earlier in chosen {
-      every found in waiting { not found.offers(earlier.camera) }
+    invariant every at, spot in chosen {
+      any placement in spot.placements {
+        any found in coverages { found.shot == placement.shot and has_only(found, points, at) }
+      }
     }
 
-    decreases waiting.size
-
-    (spot, left_over) = shoot_from(best_point(waiting), waiting)
+    (spot, left_over) = shoot_from(camera, waiting)
     chosen.push(spot)
     waiting = left_over
   }
 
   chosen
+}
+
+// Each shot that has a position has one among the points.
+spec fn are_enough(coverages: [Coverage], points: [Point]) -> Bool {
+  every found in coverages {
+    found.setups.size == 0 or any point in points { found.offers(point) }
+  }
+}
+
+spec fn is_needed(coverages: [Coverage], points: [Point], index: Int) -> Bool {
+  any found in coverages { has_only(found, points, index) }
+}
+
+spec fn has_only(found: Coverage, points: [Point], index: Int) -> Bool {
+  every at, point in points { found.offers(point) == (at == index) }
 }
 
 // Each of the spot's shots has one of its own setups, at that spot.
@@ -60,17 +137,15 @@ pub spec fn is_valid(coverages: [Coverage], spot: Spot) -> Bool {
   }
 }
 
-// The camera never moves to a spot whose shots could all have been taken from one earlier spot.
+// No spot is empty, and no shot is put off that could have been taken from an earlier spot.
 pub spec fn are_grouped(coverages: [Coverage], chosen: [Spot]) -> Bool {
   every index, spot in chosen {
-    spot.placements.size > 0
-      and every earlier in chosen[..index] { needs_a_move(coverages, earlier.camera, spot) }
-  }
-}
-
-spec fn needs_a_move(coverages: [Coverage], from: Point, spot: Spot) -> Bool {
-  any placement in spot.placements {
-    any found in coverages { found.shot == placement.shot and not found.offers(from) }
+    spot.placements.size > 0 and every placement in spot.placements {
+      any found in coverages {
+        found.shot == placement.shot
+          and every earlier in chosen[..index] { not found.offers(earlier.camera) }
+      }
+    }
   }
 }
 
@@ -91,6 +166,14 @@ fn shoot_from(camera: Point, waiting: [Coverage]) -> (Spot, List<Coverage>) {
   claim is_valid(waiting, result.0)
   claim every found in result.1 { waiting.has(found) and not found.offers(camera) }
   claim result.0.camera == camera
+  claim every found in waiting {
+    if found.offers(camera) {
+      any placement in result.0.placements { placement.shot == found.shot }
+    } else {
+      result.1.has(found)
+    }
+  }
+
   claim result.0.placements.size + result.1.size == waiting.size
   claim (result.0.placements.size > 0) == any found in waiting { found.offers(camera) }
   claim every shot: Shot {

@@ -42,6 +42,28 @@ test "a shot with no position is in no group" {
   expect grouped([usable_from("a", []), usable_from("b", [2])]) == ["2,1 b"]
 }
 
+test "the first spot is dropped if the later ones do for its shots" {
+  expect grouped([
+    usable_from("a", [1, 3]),
+    usable_from("b", [2, 3]),
+    usable_from("c", [1]),
+    usable_from("d", [2]),
+  ]) == ["2,1 bd", "1,1 ac"]
+}
+
+// The points are picked from east to west. Either of the first two could go, but b needs one.
+test "spots are dropped first to last, and one that's gone can't stand in for another" {
+  expect grouped([
+    usable_from("a", [4, 1]),
+    usable_from("b", [4, 3]),
+    usable_from("c", [3, 2]),
+    usable_from("d", [2]),
+    usable_from("e", [1]),
+    usable_from("f", [4, 2]),
+    usable_from("g", [3, 1]),
+  ]) == ["3,1 bcg", "2,1 df", "1,1 ae"]
+}
+
 // Many shots with few positions each, since that's when the first spots turn out to be needless.
 fn random_positions(edit rng: random.Rng) -> List<List<Size>> {
   var positions = List<List<Size>>()
@@ -54,12 +76,40 @@ fn random_positions(edit rng: random.Rng) -> List<List<Size>> {
   positions
 }
 
-test "each spot has a shot that can be taken from no other" (seed: u64) {
+// The rules in NOTES.md, for shots that are given as their columns.
+fn expected_columns(positions: [List<Size>]) -> List<Size> {
+  possible = positions.filter(usable => not usable.is_empty())
+  var columns = List<Size>(), waiting = copy possible
+  while not waiting.is_empty() {
+    offered = waiting.join([])
+    best = offered.max_by(column => (offered.count(other => other == column), column))
+      else panic("a waiting shot has a position")
+    columns.push(best)
+    waiting.retain(usable => not usable.has(best))
+  }
+
+  for column in copy columns {
+    others = columns.filter(other => other != column)
+    if possible.all(usable => others.any(other => usable.has(other))) { columns = others }
+  }
+
+  columns
+}
+
+test "no spot is needless, and each shot goes to the first that it can be taken from" (seed: u64) {
   var rng = random.new(seed)
   positions = random_positions(edit rng)
   coverages = List.filled_by(positions.size, shot => usable_from("{shot}", positions[shot]))
-  columns = group(coverages).map(spot => spot.camera.column)
-  for column in columns {
+  chosen = group(coverages)
+  columns = chosen.map(spot => spot.camera.column)
+  expect columns == expected_columns(positions)
+  for index, column in columns {
     expect positions.any(usable => columns.filter(other => usable.has(other)) == [column])
+    expect chosen[index].placements.map(placed => placed.shot)
+      == coverages
+        .filter(
+          found => columns.find_where(other => found.setup_at(at(other, 1)) is not none) == index
+        )
+        .map(found => found.shot)
   }
 }
