@@ -235,6 +235,13 @@ test "a lone number up to 4 is a ratio, and so is 50:1" with scenarios {
   })
 }
 
+test "a shot with a capital, straight after the floor, isn't taken for a row" with scenarios {
+  with_tool(() => {
+    expect run_command("-", input: "{kitchen}\nShot ann 36:50 A\n")
+      == refusal("line 10: expected 'shot' or 'conversation'")
+  })
+}
+
 test "a row of the floor isn't lost in the comment above it" with scenarios {
   with_tool(() => {
     expect run_command("- --at 1,1", input: "...A // door\r..=*\nshot ann 2 A\n")
