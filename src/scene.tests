@@ -65,6 +65,30 @@ test "a mistake in the floor plan is reported with its line" {
   expect mistake("A.B\nshot a 1 A\n..*") == "3: expected 'shot' or 'conversation'"
 }
 
+test "a keyword with any capitals gets the same message wherever it is" (seed: u64) {
+  var rng = random.new(seed)
+  for keyword in ["shot", "conversation"] {
+    mixed = keyword.char_list()
+      .map(letter => if rng.below(2) == 0 { "{letter}" } else { "{letter}".upper_ascii() })
+      .join("")
+    for typed in [mixed, keyword.upper_ascii()] {
+      if typed == keyword { continue }
+      for line in ["{typed} A", "{typed}\ta 1 A", "  {typed} c A B // note"] {
+        for above in ["", "A.B\n", "A.B\nshot b 1 B\n"] {
+          expect mistake("{above}{line}")
+            == "{above.count("\n") + 1}: expected 'shot' or 'conversation'"
+        }
+      }
+    }
+  }
+}
+
+test "a single word can be a row of the floor, whatever it spells" {
+  expect parse("SHOT {each("", "// four actors")}\n....\nshot a 1 S").room.rows == ["SHOT", "...."]
+  expect mistake("A...\nShot") == "2: 'h' isn't a square: use . # = * or a capital letter"
+  expect mistake("A...\nSH T") == "2: ' ' isn't a square: use . # = * or a capital letter"
+}
+
 test "a mistake in a shot is reported with its line" {
   expect mistake("A.B\nshoot a 1 A") == "2: expected 'shot' or 'conversation'"
   expect mistake("A.B\nshot a 1") == "2: expected shot NAME RATIO ACTOR..."
