@@ -54,6 +54,8 @@ The spec leaves these open. Each says what the program does today.
   `1A` differ, but whether an accented letter is typed as one character or two doesn't.
 - The floor plan's rows are equally long and not indented. `//` begins a comment on any line. Blank
   lines are skipped, even between rows.
+- A line of two or more words whose first is `shot` or `conversation` with any capitals is refused
+  with "expected 'shot' or 'conversation'", wherever it is. A single word such as `SHOT` can be a row.
 - Lines end with LF or CR LF. One with any other line break inside it is refused, even in a comment.
 - A scene with no shots is refused, and so is a conversation with none.
 - `--at` gives the first reason that applies: an obstructed actor, too narrow a lens, equipment in

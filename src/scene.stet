@@ -98,11 +98,17 @@ fn Scene.add_line(edit self, line: Str) {
     [] => {}
     ["shot", ..] => @add_shot(words[1..])
     ["conversation", ..] => @add_conversation(words[1..])
-    _ if @sequences.is_empty() and words[0][0] is not 'a'..='z' => {
+    _ if @sequences.is_empty() and may_be_row(words) => {
       @room.add_row(line) catch e { fail InvalidLine { message: e.message() } }
     }
     else => fail InvalidLine { message: "expected 'shot' or 'conversation'" }
   }
+}
+
+// "Shot ann 36:50 A" is a mistyped shot, but "SHOT" is a row of four actors.
+fn may_be_row(words: [Str]) -> Bool {
+  if words.size > 1 and words[0].lower_ascii() is "shot" | "conversation" { return false }
+  words[0][0] is not 'a'..='z'
 }
 
 fn Scene.add_shot(edit self, words: [Str]) {
