@@ -2,22 +2,7 @@
 
 ## Open questions
 
-The spec leaves these open. Each says what the program does today.
-
-- **How big is an actor or a stand?** Each fills its square of the grid, and the camera is a point
-  at the center of its own. So a face alone, with the shoulders cropped, isn't a shot that it finds.
-- **What can hide equipment?** Only walls. A stand behind an actor counts as in view, since people
-  move and stands are tall.
-- **May an actor who isn't required be in the picture?** Yes, so long as they cover no part of one
-  who is.
-- **Who picks a conversation's side?** The scene may. If it doesn't, the program does, for each
-  conversation by itself. So two conversations may get opposite sides, even with the same speakers,
-  and need two spots where one would do. The alternative is to pick all the sides together.
-- **May a neutral point be used?** Yes, whichever side the conversation is shot from.
-- **Should a setup have a margin for error?** It has none. A point counts even if just one exact aim
-  works, with a stand touching the frame's edge, and it's made a spot if it serves the most shots.
-  The words "no room to pan" cover that, and also pans of up to a fifth of a degree. The alternative
-  is a least pan for a spot, which could mean more spots.
+None.
 
 ## Rules that must always hold
 
@@ -34,10 +19,17 @@ The spec leaves these open. Each says what the program does today.
 
 ## Other rules
 
+- An actor or a stand fills its square of the grid, and the camera is a point at the center of its
+  own. So a face alone, with the shoulders cropped, isn't a shot that it finds.
+- Only walls hide equipment. A stand behind an actor counts as in view.
+- An actor who isn't required may be in the picture, so long as they cover no part of one who is.
+- A neutral point may be used, whichever side the conversation is shot from.
+- A setup needs no margin for error. A point counts, and may be a spot, even if just one aim works.
 - An actor may touch the frame's edge from inside, and a stand may touch it from outside.
 - Nothing shows between two walls that meet at a corner. Beyond the plan's edge there's nothing.
+- Each conversation's side is picked by itself, even where two have the same speakers.
 - The program picks the side that allows more of a conversation's shots, then the one that needs
-  fewer spots once the needless ones are dropped, then the one with more positions, and then the left.
+  fewer spots after any are dropped, then the one with more positions, and then the left.
 - A shot that only works from across the line is reported as having no position.
 - The point that serves the most shots is the first spot, and so on for the shots that are left. Of
   the points that serve equally many, it's the one whose tightest shot has the most room to pan. A
@@ -49,7 +41,9 @@ The spec leaves these open. Each says what the program does today.
   lowest-numbered one that's a position for it, and a spot lists its shots in the scene's order.
 - The aim is in the middle third of the pan. If the pan is under a fifth of a degree, it may be at the
   left end. A pan's ends are rounded inward to a tenth of a degree, and if they then meet or cross,
-  it has "no room to pan".
+  it has "no room to pan". So those words may cover up to a fifth of a degree.
+- A lone number above 4 is refused as too wide for a ratio. One that's above 1000 or needs more than
+  two decimals gets the same message as any other bad ratio.
 - A name is one word. No two shots share one, and no two conversations do. Case counts, so `1a` and
   `1A` differ, but whether an accented letter is typed as one character or two doesn't.
 - The floor plan's rows are equally long and not indented. `//` begins a comment on any line. Blank

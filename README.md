@@ -75,6 +75,9 @@ The report ends with a map of the camera's spots, and the shots to take from eac
       ann     right  aim 1 east, 1 north (pan 39.3° to 50.7°)
       ben     right  aim 24 east, 7 north (pan 73.6° to 74.1°)
 
+Each spot has a shot that can't be taken from any of the others, and each shot is listed under the
+first spot that it can be taken from.
+
 A point is a column and a row. `aim 9 east, 10 north` means toward the point that's so many squares
 from the camera. `pan` gives the bearings, clockwise from north, between which the shot still works.
 
@@ -109,6 +112,8 @@ These are proved of the steps before and after the plan:
 - In a scene that's accepted, the free points, walls, stands and marks are just those in the rows
   that were read. Each actor and speaker has a mark there. No two shots share a name, and no two
   conversations do. That both ways of typing an accent make one name is only tested.
+- A `shot` line whose ratio is a lone number above 4 is refused as it's added to the scene. The
+  message, and that this ends the command with no plan, are only tested.
 - For a given line, a point's label is `neutral` just when it's exactly on the line, and is
   otherwise the side that it's on. For a given shot and line, each point gets the `o`, `n`, `:` or
   `x` that the legend says, or none.
@@ -126,8 +131,8 @@ The proofs stop at text, both coming in and going out. These are only tested:
 For those, the command is run on random scenes, and what it prints is compared with an independent
 ray caster. That also tests what the proofs take a ray, a square and a frame to be. The scenes have
 floors of up to 16 by 13, up to three conversations with and without a given side, and shots outside
-them. Comments, line endings and decimal ratios have random tests of their own. Mistakes in a scene
-and large floors have fixed cases.
+them. Comments, line endings, decimal ratios, keywords with capitals and the dropping of spots have
+random tests of their own. Other mistakes in a scene, and large floors, have fixed cases.
 
 Parsing a scene, planning it and putting the plan into words are proved to finish, but not to be
 free of panics. Overflow is checked at run time, and so is that a pan with a left end has a right one.
