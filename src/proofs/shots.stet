@@ -23,7 +23,6 @@ proof fn pan_is_exact(framing: Framing, first: Ray, last: Ray) {
 
   spec anchor = framing.wanted[0].near_left(first)
   prove framing.wanted[0].surrounds(anchor)  // So every aim that fits sees it.
-  stays_between_stops(framing, first, last, last, anchor)
 
   // Nothing beyond the stops fits.
   prove every aim: Ray {
