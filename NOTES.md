@@ -11,11 +11,13 @@ None.
 3. The shots of one conversation are never offered from both sides of the line between its speakers.
 4. A point is labeled neutral when it's exactly on that line, and only then.
 5. The camera is only put on free floor.
-6. If some aim works from a free point on an allowed side, that point is on the map.
+6. If a free point on an allowed side has each view and the size that a shot asks for, and some aim
+   works from it, that point is on the map.
 7. Every shot that can be taken is in exactly one group, at a spot from which it works, and never
    across its line.
 8. A lone number above 4, given as a shot's ratio, never gives a plan.
 9. No spot is needless: each has a shot that can be taken from no other listed spot.
+10. Every setup that I'm offered has each view and the size that its shot asks for.
 
 ## Other rules
 
@@ -23,6 +25,23 @@ None.
   own. So a face alone, with the shoulders cropped, isn't a shot that it finds.
 - Only walls hide equipment. A stand behind an actor counts as in view.
 - An actor who isn't required may be in the picture, so long as they cover no part of one who is.
+- `face ACTOR TARGET` turns an actor toward one of eight directions, another actor or any square of
+  the plan but their own. A `conversation` line turns its speakers toward each other. A facing holds
+  for the shots below it until the actor is turned again, and at first there's none.
+- A `face` line doesn't end a conversation, or change its line or its left and right.
+- A `face` line ends the floor plan, so a row below one is refused.
+- A view goes by the angle between the actor's facing and the direction to the camera: `front` is 0°
+  to 45°, `profile` 45° to 135° and `back` 135° to 180°, ends included. It's refused for an actor
+  who has no facing yet.
+- An actor can't be listed twice in a shot, whatever the views.
+- `size LEAST-MOST` bounds the picture's width at the first listed actor, ends included. Such a
+  shot's aim is printed with its width, to the nearest tenth, halves up.
+- A size goes by the exact width, so the printed one may be just outside it: `size 1-2.45` allows a
+  width of 2.45, which is printed as 2.5.
+- A point that fails a view or the size isn't a position, and isn't marked `x`.
+- A shot with no position gets a count of those that it would have without its views, and then one
+  without its size, if it has them. The counts are for the side that the plan uses, even where
+  leaving that out would make the program pick the other.
 - A neutral point may be used, whichever side the conversation is shot from.
 - A setup needs no margin for error. A point counts, and may be a spot, even if just one aim works.
 - An actor may touch the frame's edge from inside, and a stand may touch it from outside.
@@ -48,10 +67,11 @@ None.
   `1A` differ, but whether an accented letter is typed as one character or two doesn't.
 - The floor plan's rows are equally long and not indented. `//` begins a comment on any line. Blank
   lines are skipped, even between rows.
-- A line of two or more words whose first is `shot` or `conversation` with any capitals is refused
-  with "expected 'shot' or 'conversation'", wherever it is. A single word such as `SHOT` can be a row.
+- A line of two or more words whose first is `shot`, `conversation` or `face` with any capitals is
+  refused with "expected 'shot', 'conversation' or 'face'", wherever it is. A single word such as
+  `SHOT` or `FACE` can be a row. Directions, views and `size` are in lower case too.
 - Lines end with LF or CR LF. One with any other line break inside it is refused, even in a comment.
 - A scene with no shots is refused, and so is a conversation with none.
 - `--at` gives the first reason that applies: an obstructed actor, too narrow a lens, equipment in
-  view, and then the line. Of several obstructed actors, it names the one that the shot lists first.
-  Its exit code is still about the whole scene.
+  view, an actor's view, the size, and then the line. Of several actors who are obstructed, or whose
+  views fail, it names the one that the shot lists first. Its exit code is still about the whole scene.
