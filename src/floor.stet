@@ -62,6 +62,10 @@ pub fn RowError.message(self) -> Text {
 
 pub fn Floor.width(self) -> Size { @rows.first()?.size else 0 }
 
+pub fn Floor.has_square(self, point: Point) -> Bool {
+  1 <= point.column <= @width() and 1 <= point.row <= @rows.size
+}
+
 // Adds a row on the south side.
 pub fn Floor.add_row(edit self, drawn: Str) {
   claim if succeeds and (old self).is_as_drawn() { @is_as_drawn() }

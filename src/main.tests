@@ -238,7 +238,14 @@ test "a lone number up to 4 is a ratio, and so is 50:1" with scenarios {
 test "a shot with a capital, straight after the floor, isn't taken for a row" with scenarios {
   with_tool(() => {
     expect run_command("-", input: "{kitchen}\nShot ann 36:50 A\n")
-      == refusal("line 10: expected 'shot' or 'conversation'")
+      == refusal("line 10: expected 'shot', 'conversation' or 'face'")
+  })
+}
+
+test "an actor can't face their own mark" with scenarios {
+  with_tool(() => {
+    expect run_command("-", input: ".......\n.A.B...\n.......\nface A 2,2\nshot ann 36:50 A\n")
+      == refusal("line 4: A can't face their own mark")
   })
 }
 

@@ -1,7 +1,8 @@
-// Reads a scene: a floor plan, and then the shots and conversations. README.md has the format.
+// Reads a scene: a floor plan, and then shots, conversations and facings. README.md has the format.
 import unicode
 import ./axis { Axis, Side }
-import ./floor { Actor, Floor }
+import ./facing { Direction, Facing }
+import ./floor { Actor, Floor, Point }
 import ./lens
 import ./shots { Shot }
 
@@ -11,7 +12,11 @@ pub data Conversation { name: Text, line: Axis, side: Side? }
 // The shots of one conversation, or those that belong to none.
 pub data Sequence { conversation: Conversation?, shots: List<Shot> = [] }
 
-pub data Scene { room: Floor = Floor {}, sequences: List<Sequence> = [] }
+pub data Scene {
+  room: Floor = Floor {},
+  sequences: List<Sequence> = [],
+  facings: Map<Char, Facing> = Map(),  // by the actor's letter, as of the last line that was read
+}
 
 // Each actor and speaker is on the floor plan, at the mark that the plan gives them.
 pub spec fn Scene.is_cast_from_floor(self) -> Bool {
@@ -98,16 +103,17 @@ fn Scene.add_line(edit self, line: Str) {
     [] => {}
     ["shot", ..] => @add_shot(words[1..])
     ["conversation", ..] => @add_conversation(words[1..])
-    _ if @sequences.is_empty() and may_be_row(words) => {
+    ["face", ..] => @turn_actor(words[1..])
+    _ if @sequences.is_empty() and @facings.is_empty() and may_be_row(words) => {
       @room.add_row(line) catch e { fail InvalidLine { message: e.message() } }
     }
-    else => fail InvalidLine { message: "expected 'shot' or 'conversation'" }
+    else => fail InvalidLine { message: "expected 'shot', 'conversation' or 'face'" }
   }
 }
 
 // "Shot ann 36:50 A" is a mistyped shot, but "SHOT" is a row of four actors.
 fn may_be_row(words: [Str]) -> Bool {
-  if words.size > 1 and words[0].lower_ascii() is "shot" | "conversation" { return false }
+  if words.size > 1 and words[0].lower_ascii() is "shot" | "conversation" | "face" { return false }
   words[0][0] is not 'a'..='z'
 }
 
@@ -155,6 +161,36 @@ fn Scene.add_conversation(edit self, words: [Str]) {
   }
 
   @sequences.push(Sequence { conversation: Conversation { name, line: Axis { from, to }, side } })
+  @facings[from.letter] = from.mark.toward(to.mark)
+  @facings[to.letter] = to.mark.toward(from.mark)
+}
+
+fn Scene.turn_actor(edit self, words: [Str]) {
+  [letter, target] = words else fail InvalidLine { message: "expected face ACTOR TARGET" }
+  actor = @actor(letter)
+  @facings[actor.letter] = @read_facing(actor, target)
+}
+
+fn Scene.read_facing(self, actor: Actor, target: Str) -> Facing {
+  if Direction.from_name(target) is some(direction) { return direction.facing }
+
+  square = if target.bytes is ['A'..='Z'] {
+    @actor(target).mark
+  } else {
+    Point.read(target) else fail InvalidLine {
+      message: "'{target}' isn't a direction such as northeast, an actor or a square such as 7,1",
+    }
+  }
+
+  if not @room.has_square(square) {
+    fail InvalidLine { message: "{square} is outside the floor plan" }
+  }
+
+  if square == actor.mark {
+    fail InvalidLine { message: "{actor.letter} can't face their own mark" }
+  }
+
+  actor.mark.toward(square)
 }
 
 fn Scene.actor(self, letter: Str) -> Actor {

@@ -62,12 +62,12 @@ test "a mistake in the floor plan is reported with its line" {
   expect mistake("A.B\n..") == "2: this row should have 3 squares, like the first"
   expect mistake("A.B\n ..") == "2: ' ' isn't a square: use . # = * or a capital letter"
   expect mistake("A.A") == "1: actor A has a mark already"
-  expect mistake("A.B\nshot a 1 A\n..*") == "3: expected 'shot' or 'conversation'"
+  expect mistake("A.B\nshot a 1 A\n..*") == "3: expected 'shot', 'conversation' or 'face'"
 }
 
 test "a keyword with any capitals gets the same message wherever it is" (seed: u64) {
   var rng = random.new(seed)
-  for keyword in ["shot", "conversation"] {
+  for keyword in ["shot", "conversation", "face"] {
     mixed = keyword.char_list()
       .map(letter => if rng.below(2) == 0 { "{letter}" } else { "{letter}".upper_ascii() })
       .join("")
@@ -76,7 +76,7 @@ test "a keyword with any capitals gets the same message wherever it is" (seed: u
       for line in ["{typed} A", "{typed}\ta 1 A", "  {typed} c A B // note"] {
         for above in ["", "A.B\n", "A.B\nshot b 1 B\n"] {
           expect mistake("{above}{line}")
-            == "{above.count("\n") + 1}: expected 'shot' or 'conversation'"
+            == "{above.count("\n") + 1}: expected 'shot', 'conversation' or 'face'"
         }
       }
     }
@@ -85,12 +85,13 @@ test "a keyword with any capitals gets the same message wherever it is" (seed: u
 
 test "a single word can be a row of the floor, whatever it spells" {
   expect parse("SHOT {each("", "// four actors")}\n....\nshot a 1 S").room.rows == ["SHOT", "...."]
+  expect parse("....\nFACE\nshot a 1 F").room.rows == ["....", "FACE"]
   expect mistake("A...\nShot") == "2: 'h' isn't a square: use . # = * or a capital letter"
   expect mistake("A...\nSH T") == "2: ' ' isn't a square: use . # = * or a capital letter"
 }
 
 test "a mistake in a shot is reported with its line" {
-  expect mistake("A.B\nshoot a 1 A") == "2: expected 'shot' or 'conversation'"
+  expect mistake("A.B\nshoot a 1 A") == "2: expected 'shot', 'conversation' or 'face'"
   expect mistake("A.B\nshot a 1") == "2: expected shot NAME RATIO ACTOR..."
   expect mistake("A.B\nshot a 50mm A").starts_with("2: '50mm' isn't a ratio")
   expect mistake("A.B\nshot a 1000.01 A")
@@ -141,4 +142,62 @@ test "a conversation can't get a second side by having its accent typed another 
 test "a shot's name can't be used again by having its accent typed another way" {
   expect mistake("A.B\nshot zoe\u{308} 1 A\nshot zo\u{eb} 1 B")
     == "3: there's already a shot named zo\u{eb}"
+}
+
+const small_floor = "#..B\n.A..\nC=.*"
+
+// The squares east and north toward which an actor faces, after these lines.
+fn facing_after(lines: Str, letter: Char) -> (Int, Int)? {
+  given = parse("{small_floor}\n{lines}\nshot last 1 A")
+  given.facings.get(letter).map(way => (way.east, way.north))
+}
+
+test "an actor can face a direction, another actor or any other square" {
+  directions = "north northeast east southeast south southwest west northwest"
+  expect directions.words().filter_map(target => facing_after("face A {target}", 'A'))
+    == [(0, 1), (1, 1), (1, 0), (1, -1), (0, -1), (-1, -1), (-1, 0), (-1, 1)]
+  expect "B 4,1 1,1 2,3 4,3 3,2".words().filter_map(target => facing_after("face A {target}", 'A'))
+    == [(2, 1), (2, 1), (-1, 1), (0, -1), (2, -1), (1, 0)]
+}
+
+test "a conversation turns its speakers toward each other, and nobody else" {
+  lines = "face A south\nconversation c A B"
+  expect facing_after(lines, 'A') == (2, 1) and facing_after(lines, 'B') == (-2, -1)
+  expect facing_after(lines, 'C') is none
+  expect facing_after("{lines}\nshot a 1 A\nconversation d B C", 'A') == (2, 1)
+}
+
+test "a face line leaves the conversation and its line as they were" {
+  above = "{small_floor}\nconversation c A B left"
+  expect parse("{above}\nface A west\nshot a 1 A\nface B C\nshot b 1 B\nface A C").sequences
+    == parse("{above}\nshot a 1 A\nshot b 1 B").sequences
+}
+
+test "a face line goes after the floor's last row, and isn't a shot" {
+  expect mistake("face A north\nA.B") == "1: there's no actor 'A' on the floor plan"
+  expect mistake("A.B\nface A north\n...") == "3: expected 'shot', 'conversation' or 'face'"
+  expect mistake("A.B\nface A north") == "the scene has no shots"
+}
+
+test "a mistake in a face line is reported with its line" {
+  for rest in ["", "A", "A north east", "A 2, 1"] {
+    expect mistake("A.B\nface {rest}") == "2: expected face ACTOR TARGET"
+  }
+
+  for rest in ["C north", "A C"] {
+    expect mistake("A.B\nface {rest}") == "2: there's no actor 'C' on the floor plan"
+  }
+
+  for target in ["A", "1,1"] {
+    expect mistake("A.B\nface A {target}") == "2: A can't face their own mark"
+  }
+
+  for target in ["0,1", "4,1", "2,0", "2,2"] {
+    expect mistake("A.B\nface A {target}") == "2: {target} is outside the floor plan"
+  }
+
+  for target in ["up", "North", "north-east", "b", "2", "2,", "-1,1", "2,1,1"] {
+    expect mistake("A.B\nface A {target}")
+      == "2: '{target}' isn't a direction such as northeast, an actor or a square such as 7,1"
+  }
 }
