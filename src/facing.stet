@@ -1,5 +1,6 @@
-// The way that an actor faces.
-import ./angles { Vector }
+// The way that an actor faces, and whether the camera sees their front, profile or back.
+import ./angles { Vector, turn }
+import ./floor { Actor, Point }
 
 pub type Facing = Vector where it.east != 0 or it.north != 0
 
@@ -12,4 +13,20 @@ pub table Direction | facing: Facing {
   southwest         | Vector { east: -1, north: -1 }
   west              | Vector { east: -1, north: 0 }
   northwest         | Vector { east: -1, north: 1 }
+}
+
+pub type Aspect = front | profile | back
+
+// The view that a shot asks for of one actor, who faces this way for that shot.
+pub data ActorView { actor: Actor, facing: Facing, aspect: Aspect }
+
+pub fn ActorView.is_seen_from(self, camera: Point) -> Bool {
+  to_camera = @actor.mark.toward(camera)
+  ahead = i128(@facing.east) * to_camera.east + i128(@facing.north) * to_camera.north
+  aside = turn(@facing, to_camera).abs()
+  match @aspect {
+    :front => ahead >= aside
+    :profile => ahead.abs() <= aside
+    :back => -ahead >= aside
+  }
 }

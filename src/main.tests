@@ -249,6 +249,14 @@ test "an actor can't face their own mark" with scenarios {
   })
 }
 
+test "a view needs a facing from a line above it" with scenarios {
+  input = ".......\n.A.B.C.\n.......\nconversation talk A B\nshot cat 36:50 C:front\nface C west\n"
+  with_tool(() => {
+    expect run_command("-", input)
+      == refusal("line 5: C has no facing: put a face line above this shot")
+  })
+}
+
 test "a row of the floor isn't lost in the comment above it" with scenarios {
   with_tool(() => {
     expect run_command("- --at 1,1", input: "...A // door\r..=*\nshot ann 2 A\n")
@@ -268,6 +276,42 @@ test "--at gives each shot's aim, or the reason that it has none" with scenarios
     expect run_command("hallway --at 3,3").stdout.contains("ann   right  no: across the line")
     expect run_command("hallway --at 3,3").stdout.contains("ben   right  no: equipment would be")
     expect run_command("hallway --at 1,2").stdout.contains("ben   neutral  no: B is obstructed")
+  })
+}
+
+test "an actor keeps a facing until turned again, and --at names the first view that fails"
+    with scenarios {
+  input = """
+    .........
+    .A..B..C.
+    .........
+    .........
+    .........
+    .........
+    face A south
+    face C 1,6
+    shot before 0.72 A:front
+    conversation one A B right
+    shot turned 0.72 A:front
+    shot kept 0.72 C:front
+    face B south
+    shot aside 0.72 B:front
+    conversation two C A left
+    shot still 0.72 B:front
+    shot both 2 B C:back A:back
+    """
+  expected = """
+    From 5,6
+      before  -      aim 2 west, 3 north (pan 311.2° to 334.7°)
+      turned  right  no: not A's front
+      kept    right  aim 2 east, 3 north (pan 25.3° to 48.8°)
+      aside   right  aim 1 north (pan 348.4° to 11.6°)
+      still   left   aim 1 north (pan 348.4° to 11.6°)
+      both    left   no: not C's back
+    """
+  with_tool(() => {
+    expect run_command("- --at 5,6", input)
+      == CommandResult { exit_code: 1, stdout: "{expected}\n" }
   })
 }
 

@@ -2,7 +2,7 @@
 import unicode
 import ./angles { Vector }
 import ./coverage { Coverage }
-import ./floor { Floor, Point }
+import ./floor { Actor, Floor, Point }
 import ./maps
 import ./plan { Plan, Section, Staging }
 import ./shots { Setup, Shot }
@@ -56,6 +56,7 @@ fn verdict(found: Coverage, view: View) -> Text {
     :obstructed(actor) => "no: {actor.letter} is obstructed"
     :too_tight => "no: the lens is too narrow"
     :shows_equipment => "no: equipment would be in view"
+    :lacks_view(missed) => "no: not {missed.actor.letter}'s {missed.aspect}"
   }
 }
 
@@ -65,8 +66,13 @@ fn conversation_heading(staging: Staging) -> Text {
 }
 
 fn shot_heading(found: Coverage) -> Text {
-  letters = found.shot.actors.map(actor => "{actor.letter}").join(" ")
-  "Shot {found.shot.name} ({letters}): {found.setups.size.with_noun("position", "positions")}"
+  cast = found.shot.actors.map(actor => with_view(actor, found.shot)).join(" ")
+  "Shot {found.shot.name} ({cast}): {found.setups.size.with_noun("position", "positions")}"
+}
+
+fn with_view(actor: Actor, shot: Shot) -> Text {
+  asked = shot.views.first_where(view => view.actor == actor) else return "{actor.letter}"
+  "{actor.letter}:{asked.aspect}"
 }
 
 fn spot_list(number: Int, spot: Spot, planned: Plan) -> Text {

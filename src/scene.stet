@@ -1,7 +1,7 @@
 // Reads a scene: a floor plan, and then shots, conversations and facings. README.md has the format.
 import unicode
 import ./axis { Axis, Side }
-import ./facing { Direction, Facing }
+import ./facing { ActorView, Aspect, Direction, Facing }
 import ./floor { Actor, Floor, Point }
 import ./lens
 import ./shots { Shot }
@@ -127,18 +127,30 @@ fn Scene.add_shot(edit self, words: [Str]) {
 
   optics = lens.parse(ratio) catch e { fail InvalidLine { message: "'{ratio}' {e.complaint}" } }
 
-  var actors = List<Actor>()
-  for letter in words[2..] {
+  var actors = List<Actor>(), views = List<ActorView>()
+  for word in words[2..] {
+    (letter, view_name) = word.cut(':')
     actor = @actor(letter)
     if actors.has(actor) {
       fail InvalidLine { message: "actor {letter} is listed twice" }
     }
 
     actors.push(actor)
+    if view_name is some(typed) { views.push(@read_view(actor, typed)) }
   }
 
   if @sequences.is_empty() { @sequences.push(Sequence { conversation: none }) }
-  @sequences[@sequences.size - 1].shots.push(Shot { name, lens: optics, actors })
+  @sequences[@sequences.size - 1].shots.push(Shot { name, lens: optics, actors, views })
+}
+
+fn Scene.read_view(self, actor: Actor, typed: Str) -> ActorView {
+  aspect = Aspect.from_name(typed)
+    else fail InvalidLine { message: "'{typed}' isn't a view: use front, profile or back" }
+  way = @facings.get(actor.letter) else fail InvalidLine {
+    message: "{actor.letter} has no facing: put a face line above this shot",
+  }
+
+  ActorView { actor, facing: way, aspect }
 }
 
 fn Scene.add_conversation(edit self, words: [Str]) {

@@ -201,3 +201,16 @@ test "a mistake in a face line is reported with its line" {
       == "2: '{target}' isn't a direction such as northeast, an actor or a square such as 7,1"
   }
 }
+
+test "a mistake in a view is reported with its line" {
+  above = "A.B\nface A north\nshot a 1"
+  for typed in ["", "side", "Front", "front:back"] {
+    expect mistake("{above} A:{typed}") == "3: '{typed}' isn't a view: use front, profile or back"
+  }
+
+  expect mistake("{above} C:front") == "3: there's no actor 'C' on the floor plan"
+  expect mistake("{above} A:front B:back") == "3: B has no facing: put a face line above this shot"
+  for cast in ["A A:front", "A:front B A", "A:front A:front", "A:front A:profile"] {
+    expect mistake("{above} {cast}") == "3: actor A is listed twice"
+  }
+}

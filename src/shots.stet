@@ -2,12 +2,18 @@
 part proofs/shots
 
 import ./angles { Arc, Vector, degrees_between }
+import ./facing { ActorView }
 import ./floor { Actor, Floor, Point }
 import ./lens { Aim, Lens }
 import ./rays { Ray, swing }
 import ./sight { View }
 
-pub data Shot { name: Text, lens: Lens, actors: List<Actor> } where not actors.is_empty()
+pub data Shot {
+  name: Text,
+  lens: Lens,
+  actors: List<Actor>,
+  views: List<ActorView> = [],  // for those of the actors who have one, in the same order
+} where not actors.is_empty()
 
 // The camera can pan from `leftmost` to `rightmost` without spoiling the shot.
 pub data Setup { camera: Point, aim: Vector, leftmost: Vector, rightmost: Vector }
@@ -15,7 +21,12 @@ pub data Setup { camera: Point, aim: Vector, leftmost: Vector, rightmost: Vector
 pub fn Setup.pan_degrees(self) -> F64 { degrees_between(@leftmost, @rightmost) }
 
 // If a point has several faults, this gives the first of them.
-pub type Outcome = usable(Setup) | obstructed(Actor) | too_tight | shows_equipment
+pub type Outcome =
+  | usable(Setup)
+  | obstructed(Actor)
+  | too_tight
+  | shows_equipment
+  | lacks_view(ActorView)
 
 // Each required actor is wholly in the picture and unobstructed, and no equipment is in it.
 pub spec fn Shot.works(self, room: Floor, camera: Point, aim: Ray) -> Bool {
@@ -75,6 +86,10 @@ pub fn Shot.seek(self, view: View) -> Outcome {
   leftmost = framing.leftmost_aim() else {
     actors_alone = Framing { lens: @lens, wanted, unwanted: [] }
     return if actors_alone.leftmost_aim() is none { :too_tight } else { :shows_equipment }
+  }
+
+  if @views.first_where(asked => not asked.is_seen_from(view.camera)) is some(missed) {
+    return :lacks_view(missed)
   }
 
   rightmost = framing.rightmost_aim() else panic("a range of aims has two ends")
