@@ -4,9 +4,9 @@ import ./rays { Ray }
 
 type WrittenTerm = Decimal(2)
 
-// One side of a lens's ratio, in hundredths. The limit keeps the exact geometry within an Int, for
-// sight lines of up to 90 million squares.
-type Term = Int where 1 <= it <= 100_000
+// One side of a lens's ratio, or one end of a size, in hundredths. The limit keeps the exact
+// geometry within an Int, for sight lines of up to 90 million squares.
+pub type Term = Int where 1 <= it <= 100_000
 
 // The picture is `width` across at `distance` from the camera.
 pub data Lens { width: Term, distance: Term }
@@ -27,14 +27,14 @@ const widest_lone_term: Term = 400
 // to 1.
 pub fn parse(text: Str) -> Lens {
   (before, after) = text.cut(':')
-  width = parse_term(before)
+  width = read_term(before) else fail RatioError.malformed
   if after is none and width > widest_lone_term { fail RatioError.focal_length }
-  Lens { width, distance: parse_term(after else "1") }
+  Lens { width, distance: read_term(after else "1") else fail RatioError.malformed }
 }
 
-fn parse_term(text: Str) -> Term {
-  number = WrittenTerm.read(text) else fail RatioError.malformed
-  Term.of(number.units) else fail RatioError.malformed
+pub fn read_term(text: Str) -> Term? {
+  number = try WrittenTerm.read(text)
+  Term.of(number.units)
 }
 
 // Whether a ray is in the picture: it strays from the aim by less than half the picture's width.

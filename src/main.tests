@@ -196,6 +196,250 @@ test "two conversations with the same speakers may keep to opposite sides" with 
   with_tool(() => { expect printed_spots(input) == expected })
 }
 
+test "both speakers' faces are shot at the size that's asked for" with scenarios {
+  input = """
+    {kitchen}
+    conversation breakfast A B
+    shot master 36:18 A B
+    shot ann 36:85 A:front size 1.5-3
+    shot ben 36:85 B:front size 1.5-3
+    shot two 36:24 B:front A:profile
+    """
+  expected = """
+    o usable   n neutral and usable   : neutral but not usable   x across the line
+    # wall     = furniture            * equipment                North is up.
+
+    Conversation breakfast: keep to A's right, as A faces B
+
+    Shot master (A B): 11 positions
+                          1 1 1 1 1
+        1 2 3 4 5 6 7 8 9 0 1 2 3 4
+      1 # # # # # # # # # # # # # #
+      2 # * . . . . . . . . . . . #
+      3 # . . . . . . . . . . . . #
+      4 # : : : A : = = : B : : : #
+      5 # . . o . . = = . . . . . #
+      6 # . o o . . . . . . . . . #
+      7 # * o o o . . . . . . . * #
+      8 # . . o o o . . . . . . . #
+      9 # # # # # o o # # # # # # #
+
+    Shot ann (A:front): 1 position
+                          1 1 1 1 1
+        1 2 3 4 5 6 7 8 9 0 1 2 3 4
+      1 # # # # # # # # # # # # # #
+      2 # * . . . . . . . . . . . #
+      3 # . . . . . . . x x . . . #
+      4 # : : : A : = = n B : : : #
+      5 # . . . . . = = . . . . . #
+      6 # . . . . . . . . . . . . #
+      7 # * . . . . . . . . . . * #
+      8 # . . . . . . . . . . . . #
+      9 # # # # # . . # # # # # # #
+
+    Shot ben (B:front): 14 positions
+                          1 1 1 1 1
+        1 2 3 4 5 6 7 8 9 0 1 2 3 4
+      1 # # # # # # # # # # # # # #
+      2 # * . x . . . . . . . . . #
+      3 # . . x x x . . . . . . . #
+      4 # : : : A n = = : B : : : #
+      5 # . . o o o = = . . . . . #
+      6 # . . o o o o . . . . . . #
+      7 # * . o o o o . . . . . * #
+      8 # . . . o o . . . . . . . #
+      9 # # # # # . . # # # # # # #
+
+    Shot two (B:front A:profile): 8 positions
+                          1 1 1 1 1
+        1 2 3 4 5 6 7 8 9 0 1 2 3 4
+      1 # # # # # # # # # # # # # #
+      2 # * . . . . . . . . . . . #
+      3 # . . . . . . . . . . . . #
+      4 # : : : A : = = : B : : : #
+      5 # . . o . . = = . . . . . #
+      6 # . o o . . . . . . . . . #
+      7 # * o o . . . . . . . . * #
+      8 # . o o o . . . . . . . . #
+      9 # # # # # . . # # # # # # #
+
+    Camera spots
+                          1 1 1 1 1
+        1 2 3 4 5 6 7 8 9 0 1 2 3 4
+      1 # # # # # # # # # # # # # #
+      2 # * . . . . . . . . . . . #
+      3 # . . . . . . . . . . . . #
+      4 # . . . A . = = 2 B . . . #
+      5 # . . . . . = = . . . . . #
+      6 # . . . . . . . . . . . . #
+      7 # * . 1 . . . . . . . . * #
+      8 # . . . . . . . . . . . . #
+      9 # # # # # . . # # # # # # #
+
+    Spot 1 at 4,7
+      master  right  aim 3 east, 4 north (pan 29.8° to 41.6°)
+      ben     right  aim 2 east, 1 north (pan 57.1° to 69.4°), 2.8 squares wide
+      two     right  aim 3 east, 4 north (pan 32.1° to 45.0°)
+
+    Spot 2 at 9,4
+      ann  neutral  aim 21 west, 1 south (pan 266.2° to 269.3°), 1.7 squares wide
+    """
+  with_tool(() => {
+    expect run_command("-", input) == CommandResult { exit_code: 0, stdout: "{expected}\n" }
+  })
+}
+
+test "each view has its part of the floor, which turns with the actor" with scenarios {
+  input = """
+    ......=
+    .......
+    .......
+    ...A...
+    .......
+    .......
+    ......=
+    face A north
+    shot front 2 A:front
+    shot profile 2 A:profile
+    shot back 2 A:back size 4-6
+    face A southwest
+    shot corner 2 A:front
+    face A 7,7
+    shot sofa 2 A:front size 5-8
+    """
+  expected = """
+    o usable   n neutral and usable   : neutral but not usable   x across the line
+    # wall     = furniture            * equipment                North is up.
+
+    Shot front (A:front): 14 positions
+        1 2 3 4 5 6 7
+      1 o o o o o o =
+      2 . o o o o o .
+      3 . . o o o . .
+      4 . . . A . . .
+      5 . . . . . . .
+      6 . . . . . . .
+      7 . . . . . . =
+
+    Shot profile (A:profile): 28 positions
+        1 2 3 4 5 6 7
+      1 o . . . . . =
+      2 o o . . . o o
+      3 o o o . o o o
+      4 o o o A o o o
+      5 o o o . o o o
+      6 o o . . . o o
+      7 o . . . . . =
+
+    Shot back (A:back): 6 positions
+        1 2 3 4 5 6 7
+      1 . . . . . . =
+      2 . . . . . . .
+      3 . . . . . . .
+      4 . . . A . . .
+      5 . . . . . . .
+      6 . o o o o o .
+      7 . . . o . . =
+
+    Shot corner (A:front): 15 positions
+        1 2 3 4 5 6 7
+      1 . . . . . . =
+      2 . . . . . . .
+      3 . . . . . . .
+      4 o o o A . . .
+      5 o o o o . . .
+      6 o o o o . . .
+      7 o o o o . . =
+
+    Shot sofa (A:front): 7 positions
+        1 2 3 4 5 6 7
+      1 . . . . . . =
+      2 . . . . . . .
+      3 . . . . . . .
+      4 . . . A . . o
+      5 . . . . . . o
+      6 . . . . . o o
+      7 . . . o o o =
+
+    Camera spots
+        1 2 3 4 5 6 7
+      1 2 . . . . . =
+      2 . . . . . . .
+      3 . . . . . . .
+      4 . . . A . . .
+      5 . . . . . . .
+      6 . . . . . . .
+      7 . . . 1 . . =
+
+    Spot 1 at 4,7
+      back    -  aim 1 north (pan 326.4° to 33.6°), 6.0 squares wide
+      corner  -  aim 1 north (pan 326.4° to 33.6°)
+      sofa    -  aim 1 north (pan 326.4° to 33.6°), 6.0 squares wide
+
+    Spot 2 at 1,1
+      front    -  aim 1 east, 1 south (pan 99.5° to 170.5°)
+      profile  -  aim 1 east, 1 south (pan 99.5° to 170.5°)
+    """
+  with_tool(() => {
+    expect run_command("-", input) == CommandResult { exit_code: 0, stdout: "{expected}\n" }
+  })
+}
+
+test "turning a speaker changes neither the line nor its sides" with scenarios {
+  input = """
+    .........
+    .........
+    ..A...B..
+    .........
+    .........
+    .........
+    conversation window A B
+    shot ben 36:50 B:front
+    face A north
+    shot ann 36:35 A:front size 2-2.5
+    """
+  expected = """
+    o usable   n neutral and usable   : neutral but not usable   x across the line
+    # wall     = furniture            * equipment                North is up.
+
+    Conversation window: keep to A's left, as A faces B
+
+    Shot ben (B:front): 11 positions
+        1 2 3 4 5 6 7 8 9
+      1 o o o o o . . . .
+      2 . o o o o . . . .
+      3 : : A n n : B : :
+      4 . x x x x . . . .
+      5 x x x x x . . . .
+      6 x x x x . . . . .
+
+    Shot ann (A:front): 3 positions
+        1 2 3 4 5 6 7 8 9
+      1 . o o o . . . . .
+      2 . . . . . . . . .
+      3 : : A : : : B : :
+      4 . . . . . . . . .
+      5 . . . . . . . . .
+      6 . . . . . . . . .
+
+    Camera spots
+        1 2 3 4 5 6 7 8 9
+      1 . 1 . . . . . . .
+      2 . . . . . . . . .
+      3 . . A . . . B . .
+      4 . . . . . . . . .
+      5 . . . . . . . . .
+      6 . . . . . . . . .
+
+    Spot 1 at 2,1
+      ben  left  aim 3 east, 1 south (pan 99.3° to 125.0°)
+      ann  left  aim 1 east, 2 south (pan 141.5° to 162.2°), 2.3 squares wide
+    """
+  with_tool(() => {
+    expect run_command("-", input) == CommandResult { exit_code: 0, stdout: "{expected}\n" }
+  })
+}
+
 fn refusal(message: Str) -> CommandResult {
   CommandResult { exit_code: 2, stderr: "camera-spots: {message}\n" }
 }
@@ -308,6 +552,47 @@ test "an actor keeps a facing until turned again, and --at names the first view 
       aside   right  aim 1 north (pan 348.4° to 11.6°)
       still   left   aim 1 north (pan 348.4° to 11.6°)
       both    left   no: not C's back
+    """
+  with_tool(() => {
+    expect run_command("- --at 5,6", input)
+      == CommandResult { exit_code: 1, stdout: "{expected}\n" }
+  })
+}
+
+test "a size's ends count, at the first actor, and --at gives it after a view and before the line"
+    with scenarios {
+  input = """
+    .....*..
+    ..B.....
+    A.......
+    ........
+    ........
+    ........
+    face A east
+    shot least 36:50 A size 3.6-5
+    shot most 0.49 A:front size 1-2.45
+    shot close 36:50 A size 3.61-5
+    shot far 36:50 A size 1-3.59
+    shot first 1 A B size 5-5
+    shot second 1 B A size 5-5
+    shot narrow 36:200 A:back size 9-10
+    shot view 36:50 A:back size 9-10
+    conversation talk A B left
+    shot size 36:50 A size 9-10
+    shot line 36:50 A size 3-4
+    """
+  expected = """
+    From 5,6
+      least   -      aim 3 west, 2 north (pan 295.3° to 318.8°), 3.6 squares wide
+      most    -      aim 4 west, 3 north (pan 301.3° to 312.8°), 2.5 squares wide
+      close   -      no: too close
+      far     -      no: too far
+      first   -      aim 4 west, 5 north (pan 315.0° to 325.6°), 5.0 squares wide
+      second  -      no: too close
+      narrow  -      no: the lens is too narrow
+      view    -      no: not A's back
+      size    right  no: too close
+      line    right  no: across the line
     """
   with_tool(() => {
     expect run_command("- --at 5,6", input)

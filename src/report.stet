@@ -50,13 +50,15 @@ pub fn one_point(room: Floor, planned: Plan, camera: Point) -> Text {
 
 // An aim only ever comes from the plan, so this offers nothing that the maps don't.
 fn verdict(found: Coverage, view: View) -> Text {
-  if found.setup_at(view.camera) is some(setup) { return instructions(setup) }
+  if found.setup_at(view.camera) is some(setup) { return instructions(found.shot, setup) }
   match found.shot.seek(view) {
     :usable(_) => "no: across the line"
     :obstructed(actor) => "no: {actor.letter} is obstructed"
     :too_tight => "no: the lens is too narrow"
     :shows_equipment => "no: equipment would be in view"
     :lacks_view(missed) => "no: not {missed.actor.letter}'s {missed.aspect}"
+    :too_close => "no: too close"
+    :too_far => "no: too far"
   }
 }
 
@@ -77,7 +79,8 @@ fn with_view(actor: Actor, shot: Shot) -> Text {
 
 fn spot_list(number: Int, spot: Spot, planned: Plan) -> Text {
   rows = spot.placements.map(placed => {
-    shot_row(placed.shot, planned.section_of(placed.shot), spot.camera, instructions(placed.setup))
+    remark = instructions(placed.shot, placed.setup)
+    shot_row(placed.shot, planned.section_of(placed.shot), spot.camera, remark)
   })
 
   "Spot {number} at {spot.camera}\n{aligned(rows)}"
@@ -90,7 +93,13 @@ fn shot_row(shot: Shot, section: Section, camera: Point, remark: Str) -> List<Te
 
 fn aligned(rows: [List<Text>]) -> Text { unicode.format_table(rows, []).trim_end() }
 
-fn instructions(setup: Setup) -> Text { "aim {direction(setup.aim)} ({pan_range(setup)})" }
+fn instructions(shot: Shot, setup: Setup) -> Text {
+  aim = "aim {direction(setup.aim)} ({pan_range(setup)})"
+  if shot.size is none { return aim }
+
+  tenths = shot.picture_from(setup.camera).tenths()
+  "{aim}, {tenths / 10}.{tenths % 10} squares wide"
+}
 
 // An aim is printed exactly, since a rounded bearing could bring a stand into the frame.
 fn direction(aim: Vector) -> Text {

@@ -4,6 +4,7 @@ import ./axis { Axis, Side }
 import ./facing { ActorView, Aspect, Direction, Facing }
 import ./floor { Actor, Floor, Point }
 import ./lens
+import ./picture { SizeRange }
 import ./shots { Shot }
 
 // `side` is none if the scene leaves the choice to the program.
@@ -117,9 +118,10 @@ fn may_be_row(words: [Str]) -> Bool {
   words[0][0] is not 'a'..='z'
 }
 
+const shot_usage = "expected shot NAME RATIO ACTOR..."
+
 fn Scene.add_shot(edit self, words: [Str]) {
-  [typed_name, ratio, _, ..] = words
-    else fail InvalidLine { message: "expected shot NAME RATIO ACTOR..." }
+  [typed_name, ratio, _, ..] = words else fail InvalidLine { message: shot_usage }
   name = read_name(typed_name)
   if @sequences.any(sequence => sequence.shots.any(shot => shot.name == name)) {
     fail InvalidLine { message: "there's already a shot named {name}" }
@@ -127,8 +129,11 @@ fn Scene.add_shot(edit self, words: [Str]) {
 
   optics = lens.parse(ratio) catch e { fail InvalidLine { message: "'{ratio}' {e.complaint}" } }
 
+  (cast, size) = split_off_size(words[2..])
+  if cast.is_empty() { fail InvalidLine { message: shot_usage } }
+
   var actors = List<Actor>(), views = List<ActorView>()
-  for word in words[2..] {
+  for word in cast {
     (letter, view_name) = word.cut(':')
     actor = @actor(letter)
     if actors.has(actor) {
@@ -140,7 +145,19 @@ fn Scene.add_shot(edit self, words: [Str]) {
   }
 
   if @sequences.is_empty() { @sequences.push(Sequence { conversation: none }) }
-  @sequences[@sequences.size - 1].shots.push(Shot { name, lens: optics, actors, views })
+  @sequences[@sequences.size - 1].shots.push(Shot { name, lens: optics, actors, views, size })
+}
+
+// Returns the words before `size LEAST-MOST`, or all of them if there's no size.
+fn split_off_size(words: [Str]) -> ([Str], SizeRange?) {
+  start = words.find("size") else return (words, none)
+  [_, range] = words[start..]
+    else fail InvalidLine { message: "expected size LEAST-MOST at the end of the line" }
+  size = picture.parse_size(range) catch e {
+    fail InvalidLine { message: "'{range}' {e.complaint}" }
+  }
+
+  (words[..start], size)
 }
 
 fn Scene.read_view(self, actor: Actor, typed: Str) -> ActorView {

@@ -214,3 +214,15 @@ test "a mistake in a view is reported with its line" {
     expect mistake("{above} {cast}") == "3: actor A is listed twice"
   }
 }
+
+test "a mistake in a size is reported with its line" {
+  for rest in ["A size", "A size 1 - 2", "A size 1-2 B", "size 1-2 A", "A size 1-2 size 1-2"] {
+    expect mistake("A.B\nshot a 1 {rest}") == "2: expected size LEAST-MOST at the end of the line"
+  }
+
+  expect mistake("A.B\nshot a 1 size 1-2") == "2: expected shot NAME RATIO ACTOR..."
+  expect mistake("A.B\nshot a 1 A Size 1-2") == "2: there's no actor 'Size' on the floor plan"
+  expect mistake("A.B\nshot a 1 A size 3-2") == "2: '3-2' is backward: give the least width first"
+  expect mistake("A.B\nshot a 1 A size 3")
+    == "2: '3' isn't a size such as 1.5-3, of numbers from 0.01 to 1000 with two decimals at most"
+}

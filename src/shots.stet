@@ -5,6 +5,7 @@ import ./angles { Arc, Vector, degrees_between }
 import ./facing { ActorView }
 import ./floor { Actor, Floor, Point }
 import ./lens { Aim, Lens }
+import ./picture { Picture, SizeRange }
 import ./rays { Ray, swing }
 import ./sight { View }
 
@@ -13,7 +14,13 @@ pub data Shot {
   lens: Lens,
   actors: List<Actor>,
   views: List<ActorView> = [],  // for those of the actors who have one, in the same order
+  size: SizeRange? = none,
 } where not actors.is_empty()
+
+// A shot's size is measured at its first actor.
+pub fn Shot.picture_from(self, camera: Point) -> Picture {
+  Picture { lens: @lens, camera, mark: @actors[0].mark }
+}
 
 // The camera can pan from `leftmost` to `rightmost` without spoiling the shot.
 pub data Setup { camera: Point, aim: Vector, leftmost: Vector, rightmost: Vector }
@@ -27,6 +34,8 @@ pub type Outcome =
   | too_tight
   | shows_equipment
   | lacks_view(ActorView)
+  | too_close
+  | too_far
 
 // Each required actor is wholly in the picture and unobstructed, and no equipment is in it.
 pub spec fn Shot.works(self, room: Floor, camera: Point, aim: Ray) -> Bool {
@@ -90,6 +99,12 @@ pub fn Shot.seek(self, view: View) -> Outcome {
 
   if @views.first_where(asked => not asked.is_seen_from(view.camera)) is some(missed) {
     return :lacks_view(missed)
+  }
+
+  if @size is some(size) {
+    shown = @picture_from(view.camera)
+    if shown.is_narrower_than(size.least) { return :too_close }
+    if shown.is_wider_than(size.most) { return :too_far }
   }
 
   rightmost = framing.rightmost_aim() else panic("a range of aims has two ends")
