@@ -440,6 +440,116 @@ test "turning a speaker changes neither the line nor its sides" with scenarios {
   })
 }
 
+test "a shot with no position is told what it would have without its views or its size"
+    with scenarios {
+  input = """
+    {kitchen}
+    conversation breakfast A B right
+    shot ben 36:85 B:front
+    shot tight 36:50 B:front size 1-1.5
+    face A north
+    shot away 36:50 A:front
+    shot long 36:600 A
+    shot huge 36:200 B size 8-9
+    """
+  expected = """
+    o usable   n neutral and usable   : neutral but not usable   x across the line
+    # wall     = furniture            * equipment                North is up.
+
+    Conversation breakfast: keep to A's right, as A faces B
+
+    Shot ben (B:front): 20 positions
+                          1 1 1 1 1
+        1 2 3 4 5 6 7 8 9 0 1 2 3 4
+      1 # # # # # # # # # # # # # #
+      2 # * x x . . . . . . . . . #
+      3 # . . x x x . . . . . . . #
+      4 # : : : A n = = : B : : : #
+      5 # . . o o o = = . . . . . #
+      6 # o o o o o o . . . . . . #
+      7 # * o o o o o . . . . . * #
+      8 # o o o o o . . . . . . . #
+      9 # # # # # . . # # # # # # #
+
+    Shot tight (B:front): 0 positions
+                          1 1 1 1 1
+        1 2 3 4 5 6 7 8 9 0 1 2 3 4
+      1 # # # # # # # # # # # # # #
+      2 # * . . . . . . . . . . . #
+      3 # . . . . . . . . . . . . #
+      4 # : : : A : = = : B : : : #
+      5 # . . . . . = = . . . . . #
+      6 # . . . . . . . . . . . . #
+      7 # * . . . . . . . . . . * #
+      8 # . . . . . . . . . . . . #
+      9 # # # # # . . # # # # # # #
+
+    Shot away (A:front): 0 positions
+                          1 1 1 1 1
+        1 2 3 4 5 6 7 8 9 0 1 2 3 4
+      1 # # # # # # # # # # # # # #
+      2 # * x x x . . . . . . . . #
+      3 # . . . . . . . . . . . . #
+      4 # : : : A : = = : B : : : #
+      5 # . . . . . = = . . . . . #
+      6 # . . . . . . . . . . . . #
+      7 # * . . . . . . . . . . * #
+      8 # . . . . . . . . . . . . #
+      9 # # # # # . . # # # # # # #
+
+    Shot long (A): 0 positions
+                          1 1 1 1 1
+        1 2 3 4 5 6 7 8 9 0 1 2 3 4
+      1 # # # # # # # # # # # # # #
+      2 # * . . . . . . . . . . . #
+      3 # . . . . . . . . . . . . #
+      4 # : : : A : = = : B : : : #
+      5 # . . . . . = = . . . . . #
+      6 # . . . . . . . . . . . . #
+      7 # * . . . . . . . . . . * #
+      8 # . . . . . . . . . . . . #
+      9 # # # # # . . # # # # # # #
+
+    Shot huge (B): 0 positions
+                          1 1 1 1 1
+        1 2 3 4 5 6 7 8 9 0 1 2 3 4
+      1 # # # # # # # # # # # # # #
+      2 # * . . . . . . . . . . . #
+      3 # . . . . . . . . . . . . #
+      4 # : : : A : = = : B : : : #
+      5 # . . . . . = = . . . . . #
+      6 # . . . . . . . . . . . . #
+      7 # * . . . . . . . . . . * #
+      8 # . . . . . . . . . . . . #
+      9 # # # # # . . # # # # # # #
+
+    Camera spots
+                          1 1 1 1 1
+        1 2 3 4 5 6 7 8 9 0 1 2 3 4
+      1 # # # # # # # # # # # # # #
+      2 # * . . . . . . . . . . . #
+      3 # . . . . . . . . . . . . #
+      4 # . . . A . = = . B . . . #
+      5 # . . . . . = = . . . . . #
+      6 # . . . . . . . . . . . . #
+      7 # * . . . . . . . . . . * #
+      8 # . 1 . . . . . . . . . . #
+      9 # # # # # . . # # # # # # #
+
+    Spot 1 at 3,8
+      ben  right  aim 5 east, 3 north (pan 53.1° to 67.2°)
+
+    No position for: tight, away, long, huge
+      tight without its views: 1 position
+      tight without its size: 20 positions
+      away without its views: 17 positions
+      huge without its size: 5 positions
+    """
+  with_tool(() => {
+    expect run_command("-", input) == CommandResult { exit_code: 1, stdout: "{expected}\n" }
+  })
+}
+
 fn refusal(message: Str) -> CommandResult {
   CommandResult { exit_code: 2, stderr: "camera-spots: {message}\n" }
 }

@@ -1,5 +1,6 @@
 // Plans a scene: a side for each conversation, positions for each shot, and spots for the camera.
 import ./axis { Axis, Half, Side }
+import ./concessions { Concession }
 import ./coverage { Coverage }
 import ./floor { Floor }
 import ./scene { Conversation, Scene, Sequence }
@@ -13,7 +14,7 @@ pub data Staging { name: Text, half: Half }
 // The plan for one of the scene's sequences.
 pub data Section { staging: Staging?, coverages: List<Coverage> }
 
-pub data Plan { sections: List<Section>, spots: List<Spot> }
+pub data Plan { sections: List<Section>, spots: List<Spot>, concessions: List<Concession> }
 
 pub fn make(given: Scene) -> Plan {
   proved require given.is_cast_from_floor()
@@ -38,7 +39,13 @@ pub fn make(given: Scene) -> Plan {
 
   location = Location(given.room)
   sections = given.sequences.map(sequence => plan_sequence(sequence, location))
-  Plan { sections, spots: spots.group(sections.flat_map(section => section.coverages)) }
+  Plan {
+    sections,
+    spots: spots.group(sections.flat_map(section => section.coverages)),
+    concessions: sections.flat_map(section => {
+      concessions.list(location, section.coverages, section.staging?.half)
+    }),
+  }
 }
 
 pub fn Plan.is_complete(self) -> Bool {

@@ -46,3 +46,17 @@ test "a neutral point serves either side" {
   found = planned(["A.B"], "conversation c A B {each("left", "right")}\n{singles}")
   expect found.is_complete() and found.spots.size == 1
 }
+
+// Between the speakers, the picture is 2 squares wide. North and south of that, it's 2.83.
+test "a concession leaves out just one demand, and counts neutral points but none across the line" {
+  script = """
+    shot alone 2 A size 9-9
+    conversation c A B left
+    shot back 2 A:back size 2-3
+    shot fine 2 A:front size 2-3
+    shot both 2 A:back size 9-9
+    """
+  expect planned(["=.=", "A.B", "=.="], script).concessions
+      .map(choice => "{choice.shot.name} {choice.left_out} {choice.position_count}")
+    == ["alone size 3", "back views 2", "back size 0", "both views 0", "both size 0"]
+}

@@ -1,6 +1,7 @@
 // Puts a plan into words for the crew.
 import unicode
 import ./angles { Vector }
+import ./concessions { Concession }
 import ./coverage { Coverage }
 import ./floor { Actor, Floor, Point }
 import ./maps
@@ -28,7 +29,7 @@ pub fn whole(room: Floor, planned: Plan) -> Text {
   }
 
   for index, spot in planned.spots { paragraphs.push(spot_list(index + 1, spot, planned)) }
-  if not impossible.is_empty() { paragraphs.push("No position for: {impossible.join(", ")}") }
+  if not impossible.is_empty() { paragraphs.push(shortfall(impossible, planned.concessions)) }
   paragraphs.join("\n\n")
 }
 
@@ -69,8 +70,10 @@ fn conversation_heading(staging: Staging) -> Text {
 
 fn shot_heading(found: Coverage) -> Text {
   cast = found.shot.actors.map(actor => with_view(actor, found.shot)).join(" ")
-  "Shot {found.shot.name} ({cast}): {found.setups.size.with_noun("position", "positions")}"
+  "Shot {found.shot.name} ({cast}): {positions(found.setups.size)}"
 }
+
+fn positions(count: Size) -> Text { count.with_noun("position", "positions") }
 
 fn with_view(actor: Actor, shot: Shot) -> Text {
   asked = shot.views.first_where(view => view.actor == actor) else return "{actor.letter}"
@@ -84,6 +87,15 @@ fn spot_list(number: Int, spot: Spot, planned: Plan) -> Text {
   })
 
   "Spot {number} at {spot.camera}\n{aligned(rows)}"
+}
+
+fn shortfall(impossible: [Text], choices: [Concession]) -> Text {
+  var text = "No position for: {impossible.join(", ")}"
+  for choice in choices {
+    text += "\n  {choice.shot.name} without its {choice.left_out}: {positions(choice.position_count)}"
+  }
+
+  text
 }
 
 fn shot_row(shot: Shot, section: Section, camera: Point, remark: Str) -> List<Text> {
