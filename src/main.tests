@@ -1,7 +1,7 @@
 // These tests run the real main on a simulated machine.
 import random
 import server/scenarios { CommandResult, run_command, write_file }
-import ./random_scenes { random_scene }
+import ./random_scenes { random_directed_scene, random_scene }
 import ./report_model
 
 const hallway = """
@@ -724,8 +724,11 @@ test "--at needs a free point" with scenarios {
   })
 }
 
+const close_ups =
+  "A..\n..B\nface A 3,1\nface B west\nshot a 2 A:front size 1.5-4\nshot b 2 B:back A size 1-9"
+
 test "a damaged scene is refused or planned, and never panics" (position: u16, new_byte: u8?) {
-  var input = copy hallway.bytes
+  var input = copy each(hallway, close_ups).bytes
   index = Int(position) % input.size
   if new_byte is some(byte) { input[index] = byte } else { input.truncate(index) }
   given = scene.parse(input.utf8_lossy()) catch _ { return }
@@ -736,6 +739,17 @@ test "a random scene's report, --at and exit code agree with the ray caster" (se
     with scenarios {
   var rng = random.new(seed)
   given = random_scene(edit rng)
+  check_against_model(given, edit rng)
+}
+
+test "they also agree when actors turn, and shots ask for views and sizes" (seed: u64)
+    with scenarios {
+  var rng = random.new(seed)
+  given = random_directed_scene(edit rng)
+  check_against_model(given, edit rng)
+}
+
+fn check_against_model(given: random_scenes.Scene, edit rng: random.Rng) {
   with_tool(() => {
     whole = run_command("-", input: given.written())
     expect whole.stderr == ""

@@ -2,8 +2,19 @@
 import random
 import ./helpers { random_ratio }
 
+// `facing` is in degrees, clockwise from north.
+pub data View { name: Text, facing: F64 }
+
 // Each of the letters in `actors` is one actor.
-pub data Shot { name: Text, width: Int, distance: Int, actors: Text }
+pub data Shot {
+  name: Text,
+  width: Int,
+  distance: Int,
+  actors: Text,
+  face_lines: List<Text> = [],  // These go just above the shot.
+  views: Map<Char, View> = Map(),
+  size: (Int, Int)? = none,  // in hundredths
+}
 
 pub data Conversation { name: Text, first: Char, second: Char, side: Text? }
 pub data Sequence { conversation: Conversation?, shots: List<Shot> }
@@ -67,7 +78,70 @@ fn random_actors(edit rng: random.Rng, count: Size) -> Text {
   letters[..count].utf8_lossy()
 }
 
-pub fn Shot.spaced_actors(self) -> Text { @actors.char_list().map(letter => "{letter}").join(" ") }
+// A random scene in which the actors turn, and many of the shots have views or a size.
+pub fn random_directed_scene(edit rng: random.Rng) -> Scene {
+  plain = random_scene(edit rng)
+  var directed = plain, facings = Map<Char, F64>()
+  for edit sequence in directed.sequences {
+    if sequence.conversation is some(talk) {
+      facings[talk.first] = bearing(plain.mark(talk.first), plain.mark(talk.second))
+      facings[talk.second] = bearing(plain.mark(talk.second), plain.mark(talk.first))
+    }
+
+    for edit shot in sequence.shots {
+      for _ in 0..rng.below(3) {
+        pair = random_actors(edit rng, 2).char_list()
+        (target, facing) = random_target(edit rng, plain, pair[0], pair[1])
+        shot.face_lines.push("face {pair[0]} {target}")
+        facings[pair[0]] = facing
+      }
+
+      for actor in shot.actors.char_list() {
+        if facings.get(actor) is some(facing) and rng.below(3) > 0 {
+          shot.views[actor] = View { name: ["front", "profile", "back"][rng.below(3)], facing }
+        }
+      }
+
+      // Halves of a square are often exactly the width from some point.
+      if rng.below(2) == 0 {
+        least = 50 * (1 + rng.below(12))
+        shot.size = (least, least + 50 * rng.below(12))
+      }
+    }
+  }
+
+  directed
+}
+
+// A target for a face line, and its bearing from the actor.
+fn random_target(edit rng: random.Rng, given: Scene, actor: Char, other: Char) -> (Text, F64) {
+  mark = given.mark(actor)
+  square = Square { column: 1 + rng.below(given.rows[0].size), row: 1 + rng.below(given.rows.size) }
+  match rng.below(3) {
+    0 => ("{other}", bearing(mark, given.mark(other)))
+    1 if square != mark => ("{square.column},{square.row}", bearing(mark, square))
+    else => {
+      eighths = rng.below(8)
+      directions = "north northeast east southeast south southwest west northwest".words().list()
+      (directions[eighths], 45.0 * F64(eighths))
+    }
+  }
+}
+
+pub fn Shot.spaced_actors(self) -> Text {
+  @actors.char_list()
+    .map(letter => if @views.get(letter) is some(view) {
+      "{letter}:{view.name}"
+    } else {
+      "{letter}"
+    })
+    .join(" ")
+}
+
+fn Shot.written_size(self) -> Text {
+  (least, most) = @size else return ""
+  " size {F64(least) / 100.0}-{F64(most) / 100.0}"
+}
 
 // The scene as a user would write it.
 pub fn Scene.written(self) -> Text {
@@ -78,7 +152,9 @@ pub fn Scene.written(self) -> Text {
     }
 
     for shot in sequence.shots {
-      lines.push("shot {shot.name} {shot.width}:{shot.distance} {shot.spaced_actors()}")
+      lines.extend(shot.face_lines)
+      ratio = "{shot.width}:{shot.distance}"
+      lines.push("shot {shot.name} {ratio} {shot.spaced_actors()}{shot.written_size()}")
     }
   }
 
@@ -86,6 +162,12 @@ pub fn Scene.written(self) -> Text {
 }
 
 pub data Square { column: Int, row: Int }
+
+pub fn bearing(from: Square, to: Square) -> F64 {
+  F64(to.column - from.column).atan2(F64(from.row - to.row)).to_degrees()
+}
+
+pub fn Scene.mark(self, actor: Char) -> Square { @squares(actor)[0] }
 
 pub fn Scene.squares(self, symbol: Char) -> List<Square> {
   var found = List<Square>()

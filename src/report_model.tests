@@ -15,9 +15,9 @@ pub fn check_report(given: Scene, printed: Str) -> u8 {
     (square, Panorama(given.rows, square.column, square.row))
   })
 
-  var allowed = List<Positions>()
+  var allowed = List<Positions>(), advice = ""
   for sequence in given.sequences {
-    anywhere = sequence.shots.map(shot => survey(shot, sequence.conversation, panoramas))
+    anywhere = sequence.shots.map(shot => survey(given, shot, sequence.conversation, panoramas))
     var side = "-"
     if sequence.conversation is some(talk) {
       side = printed_side(talk, printed)
@@ -27,13 +27,15 @@ pub fn check_report(given: Scene, printed: Str) -> u8 {
 
     for found in anywhere {
       expect unread.remove(0) == shot_map(given, found, side)
-      allowed.push(found.kept_to(given, side))
+      kept = found.kept_to(given, side)
+      if kept.pans.is_empty() { advice += what_to_give_up(given, found, side, panoramas) }
+      allowed.push(kept)
     }
   }
 
   impossible = allowed.filter(found => found.pans.is_empty()).map(found => found.shot.name)
   if not impossible.is_empty() {
-    expect unread.pop() == "No position for: {impossible.join(", ")}"
+    expect unread.pop() == "No position for: {impossible.join(", ")}{advice}"
   }
 
   check_spots(given, possible(allowed), unread)
@@ -59,7 +61,11 @@ pub fn check_point(given: Scene, camera: Square, printed: Str, whole_report: Str
       } else {
         match panorama.pan(shot.actors, half_lens(shot)) {
           none => { expect remark == "no: equipment would be in view" }
-          some(pan) if is_allowed(label, side) => check_setup(remark, pan)
+          some(_) if unmet_demand(given, shot, camera) is some(reason) => {
+            expect remark == reason
+          }
+          some(pan) if is_allowed(label, side) =>
+            check_setup(remark, pan, width_note(given, shot, camera))
           some(_) => { expect remark == "no: across the line" }
         }
       }
@@ -71,9 +77,65 @@ pub fn check_point(given: Scene, camera: Square, printed: Str, whole_report: Str
 
 fn half_lens(shot: Shot) -> F64 { ray_caster.half_angle(shot.width, shot.distance) }
 
-fn survey(shot: Shot, conversation: Conversation?, panoramas: Map<Square, Panorama>) -> Positions {
+fn picture_width(given: Scene, shot: Shot, camera: Square) -> F64 {
+  mark = given.mark(Char(shot.actors[0]))
+  range = F64((mark.column - camera.column).pow(2) + (mark.row - camera.row).pow(2)).sqrt()
+  range * F64(shot.width) / F64(shot.distance)
+}
+
+fn width_note(given: Scene, shot: Shot, camera: Square) -> Text {
+  if shot.size is none { return "" }
+  ", {(picture_width(given, shot, camera) + tolerance).to_fixed(1)} squares wide"
+}
+
+// What --at says of the first view that fails, or else of the size.
+fn unmet_demand(given: Scene, shot: Shot, camera: Square) -> Text? {
+  for actor, view in shot.views {
+    angle = ray_caster.degrees_apart(view.facing, random_scenes.bearing(given.mark(actor), camera))
+    (least, most) = match view.name {
+      "front" => (0.0, 45.0)
+      "profile" => (45.0, 135.0)
+      else => (135.0, 180.0)
+    }
+
+    if angle < least - tolerance or angle > most + tolerance {
+      return "no: not {actor}'s {view.name}"
+    }
+  }
+
+  (least, most) = try shot.size
+  hundredths = 100.0 * picture_width(given, shot, camera)
+  if hundredths < F64(least) - tolerance { return "no: too close" }
+  if hundredths > F64(most) + tolerance { "no: too far" } else { none }
+}
+
+fn what_to_give_up(
+  given: Scene,
+  found: Positions,
+  side: Str,
+  panoramas: Map<Square, Panorama>,
+) -> Text {
+  shot = found.shot
+  var choices = List<(Str, Shot)>(), lines = ""
+  if not shot.views.is_empty() { choices.push(("views", Shot { ..shot, views: Map() })) }
+  if shot.size is not none { choices.push(("size", Shot { ..shot, size: none })) }
+  for (demand, eased) in choices {
+    count = survey(given, eased, found.conversation, panoramas).kept_to(given, side).pans.size
+    lines += "\n  {shot.name} without its {demand}: {count.with_noun("position", "positions")}"
+  }
+
+  lines
+}
+
+fn survey(
+  given: Scene,
+  shot: Shot,
+  conversation: Conversation?,
+  panoramas: Map<Square, Panorama>,
+) -> Positions {
   var pans = Map<Square, Pan>()
   for square, panorama in panoramas {
+    if unmet_demand(given, shot, square) is not none { continue }
     if panorama.pan(shot.actors, half_lens(shot)) is some(pan) { pans[square] = pan }
   }
 
@@ -216,7 +278,8 @@ fn check_spots(given: Scene, take waiting: List<Positions>, paragraphs: [Text]) 
     expect lines.size == 1 + served.size
     for index, found in served {
       remark = remark_in(lines[index + 1], found.shot, given.side(found.conversation, camera))
-      check_setup(remark, found.pans.get(camera) else panic("the shot works from here"))
+      pan = found.pans.get(camera) else panic("the shot works from here")
+      check_setup(remark, pan, width_note(given, found.shot, camera))
     }
 
     waiting.retain(found => not found.pans.has(camera))
@@ -241,12 +304,12 @@ fn remark_in(row: Str, shot: Shot, label: Str) -> Text {
 }
 
 // Checks a remark such as "aim 2 west, 1 south (pan 232.2° to 251.5°)".
-fn check_setup(remark: Str, pan: Pan) {
+fn check_setup(remark: Str, pan: Pan, ending: Str) {
   first = (10.0 * (pan.first - tolerance)).ceil()
   last = (10.0 * (pan.last + tolerance)).floor()
   range = if first < last { "pan {on_dial(first)} to {on_dial(last)}" } else { "no room to pan" }
   (aim, _) = remark.cut_text(" (")
-  expect remark == "{aim} ({range})"
+  expect remark == "{aim} ({range}){ending}"
 
   bearing = bearing_of(aim.strip_prefix("aim ") else panic("a setup has an aim"))
   off_center = ray_caster.degrees_apart(bearing, (pan.first + pan.last) / 2.0)
