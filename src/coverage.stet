@@ -24,10 +24,12 @@ spec fn is_sound(room: Floor, shot: Shot, setup: Setup) -> Bool {
   room.free.has(setup.camera) and shot.is_served_by(room, setup)
 }
 
-// The point is free, and some aim works from it.
+// The point is free, it has the shot's views and size, and some aim works from it.
 pub spec fn is_position(room: Floor, shot: Shot, point: Point) -> Bool {
   opaque
-  room.free.has(point) and any aim: Ray { shot.works(room, point, aim) }
+  room.free.has(point)
+    and shot.is_suited_to(point)
+    and any aim: Ray { shot.works(room, point, aim) }
 }
 
 pub spec fn Coverage.offers(self, point: Point) -> Bool {

@@ -21,20 +21,44 @@ pub fn parse_size(text: Str) -> SizeRange {
 
 pub data Picture { lens: Lens, camera: Point, mark: Point }
 
+// This has the sign of the picture's width less `count / per_square` squares. The width is the
+// lens's ratio times the distance to the mark.
+spec fn Picture.excess_over(self, count: Int, per_square: Int) -> Int {
+  across = per_square * @lens.width * (@mark.column - @camera.column)
+  down = per_square * @lens.width * (@mark.row - @camera.row)
+  limit = count * @lens.distance
+  across * across + down * down - limit * limit.abs()
+}
+
+pub spec fn Picture.is_within(self, size: SizeRange) -> Bool {
+  @excess_over(size.least, 100) >= 0 and @excess_over(size.most, 100) <= 0
+}
+
 pub fn Picture.is_narrower_than(self, hundredths: Term) -> Bool {
+  claim result == (@excess_over(hundredths, 100) < 0)
+
   (numerator, denominator) = @width_squared()
   100 * 100 * numerator < denominator * hundredths * hundredths
 }
 
 pub fn Picture.is_wider_than(self, hundredths: Term) -> Bool {
+  claim result == (@excess_over(hundredths, 100) > 0)
+
   (numerator, denominator) = @width_squared()
   100 * 100 * numerator > denominator * hundredths * hundredths
 }
 
 // The width to the nearest tenth of a square, with halves rounded up.
 pub fn Picture.tenths(self) -> Int {
+  claim @excess_over(2 * result - 1, 20) >= 0 and @excess_over(2 * result + 1, 20) < 0
+
   (numerator, denominator) = @width_squared()
   twentieths = Int(20 * 20 * numerator / denominator).isqrt()
+  prove twentieths * twentieths * denominator <= 20 * 20 * numerator
+  prove 20 * 20 * numerator < (twentieths + 1) * (twentieths + 1) * denominator
+  prove @excess_over(twentieths, 20) >= 0 and @excess_over(twentieths + 1, 20) < 0
+  proof excess_falls(self, twentieths - 1, 20)
+  proof excess_falls(self, twentieths + 1, 20)
   (twentieths + 1) / 2
 }
 
@@ -42,4 +66,8 @@ fn Picture.width_squared(self) -> (i128, i128) {
   to_mark = @camera.toward(@mark)
   range_squared = i128(to_mark.east) * to_mark.east + i128(to_mark.north) * to_mark.north
   (range_squared * @lens.width * @lens.width, i128(@lens.distance) * @lens.distance)
+}
+
+proof fn excess_falls(shown: Picture, count: Int, per_square: Int) {
+  claim shown.excess_over(count + 1, per_square) <= shown.excess_over(count, per_square)
 }

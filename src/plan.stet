@@ -34,6 +34,14 @@ pub fn make(given: Scene) -> Plan {
   claim spots.are_all_needed(all_coverages(result.sections), result.spots)
   claim terminates
 
+  // Each concession is for a shot that has no position, and counts on the side that the plan uses.
+  claim every choice in result.concessions {
+    any section in result.sections {
+      choice.is_exact(given.room, section.staging?.half)
+        and any found in section.coverages { found.shot == choice.shot and found.setups.size == 0 }
+    }
+  }
+
   // Views are most of the work, so more shots and conversations mustn't need more of them.
   claim View.new.calls.size <= given.room.free.size
 

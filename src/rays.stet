@@ -31,6 +31,10 @@ pub proof fn swing_reverses(from: Ray, to: Ray) {
   claim swing(to, from) == -swing(from, to)
 }
 
+pub proof fn pythagoras(a: Ray, b: Ray) {
+  claim along(a, b) * along(a, b) + swing(a, b) * swing(a, b) == along(a, a) * along(b, b)
+}
+
 // There are three ways to pair off four rays, and the products of their swings add up to zero. So
 // if one is positive, another is negative. Each fact about the order of rays follows from that,
 // with no more algebra.

@@ -99,6 +99,9 @@ fn Scene.add_line(edit self, line: Str) {
   claim if succeeds and (old self).has_distinct_names() { @has_distinct_names() }
   claim if line.words().list() is ["shot", _, ratio, ..] and lens.is_focal_length(ratio) { fails }
 
+  // Turning an actor can't end a conversation, move its line or change a shot that's above.
+  claim if line.words().list() is ["face", ..] { @sequences == old @sequences }
+
   words = line.words().list()
   match words {
     [] => {}

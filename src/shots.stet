@@ -44,10 +44,23 @@ pub spec fn Shot.works(self, room: Floor, camera: Point, aim: Ray) -> Bool {
   }) and every stand in room.stands { leaves_out(@lens, room.walls, camera, aim, stand) }
 }
 
-// The setup's aim works, and its pan runs clockwise through just the aims that work.
+// The point has each view and the size that the shot asks for.
+pub spec fn Shot.is_suited_to(self, camera: Point) -> Bool {
+  opaque
+  (every asked in @views { asked.holds_at(camera) })
+    and if @size is some(size) {
+      Picture { lens: @lens, camera, mark: @actors[0].mark }.is_within(size)
+    } else {
+      true
+    }
+}
+
+// The setup has the shot's views and size, its aim works, and its pan runs clockwise through just
+// the aims that work.
 pub spec fn Shot.is_served_by(self, room: Floor, setup: Setup) -> Bool {
   (first, last) = (setup.leftmost.ray(), setup.rightmost.ray())
-  @works(room, setup.camera, setup.aim.ray())
+  @is_suited_to(setup.camera)
+    and @works(room, setup.camera, setup.aim.ray())
     and @works(room, setup.camera, first)
     and @works(room, setup.camera, last)
     and swing(first, last) >= 0
@@ -77,9 +90,13 @@ pub fn Shot.seek(self, view: View) -> Outcome {
     setup.camera == view.camera and @is_served_by(view.room, setup)
   }
 
-  // It only gives up if no aim at all would work.
+  // It only gives up if the point lacks a view or the size, or no aim at all would work.
   claim every aim: Ray {
-    if @is_cast_from(view.room) and @works(view.room, view.camera, aim) { result is :usable(_) }
+    if @is_cast_from(view.room)
+        and @is_suited_to(view.camera)
+        and @works(view.room, view.camera, aim) {
+      result is :usable(_)
+    }
   }
 
   if @actors.first_where(actor => not view.clear_marks.has(actor.mark)) is some(hidden) {

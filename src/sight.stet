@@ -108,6 +108,7 @@ pub type Location { pub readonly room: read Floor, pub readonly views: List<View
   claim every point in @room.free {
     any view in @views { view.camera == point }
   }
+  claim @views.map(view => view.camera) == @room.free
 
 pub fn Location.new(room: Floor) -> Location {
   claim result.room == room
