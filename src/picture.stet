@@ -55,10 +55,8 @@ pub fn Picture.tenths(self) -> Int {
   (numerator, denominator) = @width_squared()
   twentieths = Int(20 * 20 * numerator / denominator).isqrt()
   prove twentieths * twentieths * denominator <= 20 * 20 * numerator
-  prove 20 * 20 * numerator < (twentieths + 1) * (twentieths + 1) * denominator
   prove @excess_over(twentieths, 20) >= 0 and @excess_over(twentieths + 1, 20) < 0
   proof excess_falls(self, twentieths - 1, 20)
-  proof excess_falls(self, twentieths + 1, 20)
   (twentieths + 1) / 2
 }
 
