@@ -50,3 +50,31 @@ From 100000,1
   normal  -  aim 1 west (pan 243.5° to 296.5°)
   wide    -  aim 1 west (pan 180.1° to 359.9°)
 END
+
+# So do the furthest target and the widest size.
+{
+  head -n 1 corridor
+  echo 'face A 100000,1'
+  echo 'shot exact 10:1000 A:front size 999.99-999.99'
+  echo 'shot close 10:1000 A:front size 1000-1000'
+  echo 'shot far 1000:0.01 A:front size 0.01-1000'
+  echo 'shot back 10:1000 A:back size 0.01-1000'
+} > directed
+code=0
+"$PROGRAM" directed --at 100000,1 > out || code=$?
+test "$code" = 1
+"$PROGRAM" directed | tail -n 7 >> out
+diff - out <<'END'
+From 100000,1
+  exact  -  aim 1 west (pan 269.8° to 270.2°), 1000.0 squares wide
+  close  -  no: too close
+  far    -  no: too far
+  back   -  no: not A's back
+No position for: close, far, back
+  close without its views: 0 positions
+  close without its size: 99,899 positions
+  far without its views: 0 positions
+  far without its size: 99,999 positions
+  back without its views: 99,899 positions
+  back without its size: 0 positions
+END
