@@ -25,23 +25,12 @@ None.
   own. So a face alone, with the shoulders cropped, isn't a shot that it finds.
 - Only walls hide equipment. A stand behind an actor counts as in view.
 - An actor who isn't required may be in the picture, so long as they cover no part of one who is.
-- `face ACTOR TARGET` turns an actor toward one of eight directions, another actor or any square of
-  the plan but their own. A `conversation` line turns its speakers toward each other. A facing holds
-  for the shots below it until the actor is turned again, and at first there's none.
-- A `face` line doesn't end a conversation, or change its line or its left and right.
-- A `face` line ends the floor plan, so a row below one is refused.
-- A view goes by the angle between the actor's facing and the direction to the camera: `front` is 0°
-  to 45°, `profile` 45° to 135° and `back` 135° to 180°, ends included. It's refused for an actor
-  who has no facing yet.
-- An actor can't be listed twice in a shot, whatever the views.
-- `size LEAST-MOST` bounds the picture's width at the first listed actor, ends included. Such a
-  shot's aim is printed with its width, to the nearest tenth, halves up.
+- A `face` line ends the floor plan, so a row below one is refused. It needs no shot below it.
 - A size goes by the exact width, so the printed one may be just outside it: `size 1-2.45` allows a
   width of 2.45, which is printed as 2.5.
-- A point that fails a view or the size isn't a position, and isn't marked `x`.
-- A shot with no position gets a count of those that it would have without its views, and then one
-  without its size, if it has them. The counts are for the side that the plan uses, even where
-  leaving that out would make the program pick the other.
+- A count of positions without a shot's views or size keeps to the plan's side, even where leaving
+  that out would make the program pick the other.
+- A count of 1,000 positions or more is printed with commas.
 - A neutral point may be used, whichever side the conversation is shot from.
 - A setup needs no margin for error. A point counts, and may be a spot, even if just one aim works.
 - An actor may touch the frame's edge from inside, and a stand may touch it from outside.

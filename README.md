@@ -1,8 +1,8 @@
 # camera-spots
 
-Finds where a camera can stand so that a shot includes its actors, leaves out the equipment and
-stays on one side of the action. It maps each shot's positions, and groups the shots that can be
-taken from the same spot.
+Finds where a camera can stand so that a shot includes its actors, with the views and at the size
+that you ask for, leaves out the equipment and stays on one side of the action. It maps each shot's
+positions, and groups the shots that can be taken from the same spot.
 
     stet build -o tmp/camera-spots
     tmp/camera-spots examples/kitchen.scene
@@ -29,8 +29,8 @@ A scene is a floor plan, with north at the top, and then the shots. This is exam
     shot master 36:18 A B
 
     conversation breakfast A B
-      shot ann 36:50 A
-      shot ben 36:200 B
+      shot ann 36:85 A:front size 1.5-3
+      shot ben 36:85 B:front size 1.5-3
 
 | Square | Is | What the camera makes of it |
 |-|-|-|
@@ -47,47 +47,76 @@ A scene is a floor plan, with north at the top, and then the shots. This is exam
 - `conversation NAME SPEAKER SPEAKER` keeps the shots below it, up to the next conversation, on one
   side of the line through the speakers. To choose the side yourself, add `left` or `right`, which
   is the first speaker's as they face the second. Shots that belong to no conversation go first.
+  This line also turns the two speakers toward each other.
+- `face ACTOR TARGET`, anywhere after the floor's last row, turns an actor for the shots below it.
+  The target is one of the eight directions `north`, `northeast` and so on, another actor's letter,
+  or any square of the plan but the actor's own, such as `7,1`. An actor has no facing at first, and
+  keeps one until turned again, even into later conversations. Turning a speaker doesn't end the
+  conversation, or change its line or what its left and right mean.
+
+A shot may also ask for views and a size:
+
+- An actor who has a facing may have one view. It goes by the angle, at the center of the mark,
+  between the facing and the direction to the camera. `A:front` is 0° to 45°, `A:profile` 45° to 135°
+  and `A:back` 135° to 180°. A plain `A` is shot from any angle. No actor can be listed twice.
+- `size LEAST-MOST`, at the end of the line, bounds the picture's width in squares. That's the ratio
+  times the distance from the camera to the center of the first listed actor's mark. Each number is
+  from 0.01 to 1000, with two decimals at most, and they may be equal.
+
+The ends of those ranges count, exactly. A point that fails a view or the size isn't a position for
+the shot, and isn't marked `x` on its map.
 
 ## Reading the report
 
 Each shot gets a map:
 
-    Shot ann (A): 17 positions
+    Shot ben (B:front): 14 positions
                           1 1 1 1 1
         1 2 3 4 5 6 7 8 9 0 1 2 3 4
       1 # # # # # # # # # # # # # #
-      2 # * x x x . . . . . . . . #
-      3 # . . . . . . . . . . . . #
-      4 # n : : A : = = : B : : : #
-      5 # o o . . . = = . . . . . #
-      6 # o o o o . . . . . . . . #
-      7 # * o o o o . . . . . . * #
-      8 # . o o o o . . . . . . . #
-      9 # # # # # o o # # # # # # #
+      2 # * . x . . . . . . . . . #
+      3 # . . x x x . . . . . . . #
+      4 # : : : A n = = : B : : : #
+      5 # . . o o o = = . . . . . #
+      6 # . . o o o o . . . . . . #
+      7 # * . o o o o . . . . . * #
+      8 # . . . o o . . . . . . . #
+      9 # # # # # . . # # # # # # #
 
 The shot works from each `o`. It would work from an `x` too, but that's across the line. A free point
 exactly on the line is neutral, and is `n` if the shot works there and `:` if it doesn't.
 
 The report ends with a map of the camera's spots, and the shots to take from each:
 
-    Spot 1 at 3,6
-      master  -      aim 9 east, 10 north (pan 38.7° to 47.7°)
-      ann     right  aim 1 east, 1 north (pan 39.3° to 50.7°)
-      ben     right  aim 24 east, 7 north (pan 73.6° to 74.1°)
+    Spot 1 at 4,5
+      master  -      aim 7 east, 6 north (pan 40.7° to 53.9°)
+      ben     right  aim 5 east, 1 north (pan 73.7° to 86.7°), 2.6 squares wide
+
+    Spot 2 at 9,4
+      ann  neutral  aim 21 west, 1 south (pan 266.2° to 269.3°), 1.7 squares wide
 
 Each spot has a shot that can't be taken from any of the others, and each shot is listed under the
 first spot that it can be taken from.
 
 A point is a column and a row. `aim 9 east, 10 north` means toward the point that's so many squares
 from the camera. `pan` gives the bearings, clockwise from north, between which the shot still works.
+A shot that has a size also gets its picture's width, to the nearest tenth, with halves rounded up.
+
+Last come any shots that have no position. If one has views or a size, you're told how many positions
+it would have with only that left out, on the side that the plan uses, neutral points included. This
+is for `shot tight 36:50 B:front size 1-1.5`, added to the kitchen:
+
+    No position for: tight
+      tight without its views: 1 position
+      tight without its size: 20 positions
 
 For the aims from any other free point, or the reason that there are none, use `--at`:
 
-    $ tmp/camera-spots examples/kitchen.scene --at 2,4
-    From 2,4
-      master  -        no: B is obstructed
-      ann     neutral  aim 7 east, 1 north (pan 81.6° to 82.4°)
-      ben     neutral  no: B is obstructed
+    $ tmp/camera-spots examples/kitchen.scene --at 3,7
+    From 3,7
+      master  -      aim 6 east, 7 north (pan 39.9° to 41.9°)
+      ann     right  no: not A's front
+      ben     right  no: too far
 
 ## What's proved and what's tested
 
@@ -96,9 +125,12 @@ no wall, stand or other actor first, and no ray in the frame gets into a stand's
 meeting a wall first. These are proved of the plan for any scene:
 
 - Every setup is on free floor, and its aim works.
+- Every setup has each view and the size that its shot asks for. Which way each actor faces for a
+  shot, given the lines above it, is only tested.
 - Every aim in a setup's pan works, and none outside it does.
-- No position is missed. If any aim works from a free point on an allowed side, the shot has a setup
-  there. The points that it lists as across the line are just those that work from the other side.
+- No position is missed. If a free point on an allowed side has the shot's views and size, and any aim
+  works from it, the shot has a setup there. The points that it lists as across the line are just
+  those on the other side that would be positions.
 - A conversation's setups are never on both sides of its line, nor opposite a side that you chose.
 - The name, line and side that the plan gives for a heading, labels and maps are that
   conversation's, and its setups are on that side or neutral. Shots outside a conversation are kept
@@ -106,6 +138,8 @@ meeting a wall first. These are proved of the plan for any scene:
 - Each shot that has a position is in exactly one group, with one of its own setups at that spot.
 - No spot is needless: each has a shot that can be taken from no other listed spot.
 - Each shot is at the first of the listed spots from which it can be taken.
+- Each count of the positions that a shot would have without its views or its size is exact, for the
+  side that the plan uses. That each shot with no position gets the counts it should is only tested.
 
 These are proved of the steps before and after the plan:
 
@@ -114,6 +148,8 @@ These are proved of the steps before and after the plan:
   conversations do. That both ways of typing an accent make one name is only tested.
 - A `shot` line whose ratio is a lone number above 4 is refused as it's added to the scene. The
   message, and that this ends the command with no plan, are only tested.
+- A `face` line changes no conversation or shot that's been read, and begins no new one.
+- For a given lens, point and mark, the width in tenths is the nearest, with halves rounded up.
 - For a given line, a point's label is `neutral` just when it's exactly on the line, and is
   otherwise the side that it's on. For a given shot and line, each point gets the `o`, `n`, `:` or
   `x` that the legend says, or none.
@@ -121,9 +157,10 @@ These are proved of the steps before and after the plan:
 
 The proofs stop at text, both coming in and going out. These are only tested:
 
-- That a valid scene is accepted, and that its rows, shots, ratios and sides are the ones you wrote.
+- That a valid scene is accepted, and that its rows, shots, ratios, sides, facings, views and sizes
+  are the ones you wrote.
 - Printing the report: which line it uses for each shot, the count of positions, the layout of the
-  maps, the words for an aim, and turning a pan into degrees.
+  maps, the words for an aim and its width, and turning a pan into degrees.
 - What `--at` prints, and the rest of the exit code's rules.
 - Which side, spots and aim are preferred, which spots are dropped, and the order of the spots and
   their shots. The grouping doesn't always find the fewest spots possible.
@@ -131,8 +168,9 @@ The proofs stop at text, both coming in and going out. These are only tested:
 For those, the command is run on random scenes, and what it prints is compared with an independent
 ray caster. That also tests what the proofs take a ray, a square and a frame to be. The scenes have
 floors of up to 16 by 13, up to three conversations with and without a given side, and shots outside
-them. Comments, line endings, decimal ratios, keywords with capitals and the dropping of spots have
-random tests of their own. Other mistakes in a scene, and large floors, have fixed cases.
+them, with and without `face` lines, views and sizes. Comments, line endings, decimal ratios and sizes,
+keywords with capitals and the dropping of spots have random tests of their own. Other mistakes in a
+scene, and large floors, have fixed cases.
 
 Parsing a scene, planning it and putting the plan into words are proved to finish, but not to be
 free of panics. Overflow is checked at run time, and so is that a pan with a left end has a right one.

@@ -12,5 +12,5 @@
 shot master 36:18 A B
 
 conversation breakfast A B
-  shot ann 36:50 A
-  shot ben 36:200 B
+  shot ann 36:85 A:front size 1.5-3
+  shot ben 36:85 B:front size 1.5-3
