@@ -86,7 +86,7 @@ Each shot gets a map:
 The shot works from each `o`. It would work from an `x` too, but that's across the line. A free point
 exactly on the line is neutral, and is `n` if the shot works there and `:` if it doesn't.
 
-The report ends with a map of the camera's spots, and the shots to take from each:
+Then comes a map of the camera's spots, and the shots to take from each:
 
     Spot 1 at 4,5
       master  -      aim 7 east, 6 north (pan 40.7° to 53.9°)
@@ -98,7 +98,7 @@ The report ends with a map of the camera's spots, and the shots to take from eac
 Each spot has a shot that can't be taken from any of the others, and each shot is listed under the
 first spot that it can be taken from.
 
-A point is a column and a row. `aim 9 east, 10 north` means toward the point that's so many squares
+A point is a column and a row. `aim 7 east, 6 north` means toward the point that's so many squares
 from the camera. `pan` gives the bearings, clockwise from north, between which the shot still works.
 A shot that has a size also gets its picture's width, to the nearest tenth, with halves rounded up.
 
