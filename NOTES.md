@@ -2,7 +2,10 @@
 
 ## Open questions
 
-None.
+- What should `--degrees` print where the nearest whole degree would crop an actor or show a stand?
+  That degree breaks rule 1 or 2, so it isn't printed. For now, the aim is the next nearest whole
+  degree if that works, and otherwise stays in squares. In the kitchen, `shot ben 36:200 B` from 3,7
+  would round to 67°, but its pan is 66.5° to 66.8°. Would a bearing with decimals be more use there?
 
 ## Rules that must always hold
 
@@ -18,6 +21,7 @@ None.
 8. A lone number above 4, given as a shot's ratio, never gives a plan.
 9. No spot is needless: each has a shot that can be taken from no other listed spot.
 10. Every setup that I'm offered has each view and the size that its shot asks for.
+11. `--degrees` changes no position, side, spot or exit code, nor which shots I take from which spot.
 
 ## Other rules
 
@@ -50,6 +54,8 @@ None.
 - The aim is in the middle third of the pan. If the pan is under a fifth of a degree, it may be at the
   left end. A pan's ends are rounded inward to a tenth of a degree, and if they then meet or cross,
   it has "no room to pan". So those words may cover up to a fifth of a degree.
+- With `--degrees`, an aim is the nearest whole degree that's in the exact pan, ends included. So it
+  may be outside the middle third, and a shot with "no room to pan" may still get one.
 - A lone number above 4 is refused as too wide for a ratio. One that's above 1000 or needs more than
   two decimals gets the same message as any other bad ratio.
 - A name is one word. No two shots share one, and no two conversations do. Case counts, so `1a` and
