@@ -17,6 +17,14 @@ pub fn turn(from: Vector, to: Vector) -> i128 {
   i128(from.north) * to.east - i128(from.east) * to.north
 }
 
+// Whether a clockwise turn from `first` to `last` meets `aim`. Both ends count, and they may be the
+// same.
+pub fn is_between(first: Vector, aim: Vector, last: Vector) -> Bool {
+  along = i128(first.east) * aim.east + i128(first.north) * aim.north
+  is_at_start = turn(first, aim) == 0 and along > 0
+  (is_at_start or turn(first, aim) > 0) and turn(aim, last) >= 0
+}
+
 // Degrees clockwise from north, between -180 and 180. It's rounded, so no rule depends on it.
 pub fn Vector.bearing(self) -> F64 { F64(@east).atan2(F64(@north)).to_degrees() }
 

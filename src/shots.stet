@@ -192,7 +192,7 @@ fn Framing.central_aim(self, leftmost: Aim, rightmost: Aim) -> Aim {
 }
 
 // The aim nearest a bearing, of those whose longer part is this many squares.
-fn nearest_aim(bearing: F64, squares: Int) -> Aim {
+pub fn nearest_aim(bearing: F64, squares: Int) -> Aim {
   east = bearing.to_radians().sin()
   north = bearing.to_radians().cos()
   scale = F64(squares) / max(east.abs(), north.abs())

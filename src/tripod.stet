@@ -1,0 +1,45 @@
+// Chooses the whole degree to set on the tripod's head. Merely rounding an aim could take it out of
+// a narrow pan, and so crop an actor or show a stand.
+import ./angles { Arc, Vector, turn }
+import ./shots { Setup }
+
+// A bearing, clockwise from north.
+pub type Degree = Int where 0 <= it < 360
+
+// Of the whole degrees in the setup's pan, the one nearest its aim. A pan has no gaps, so only the
+// two on either side of the aim need trying.
+pub fn setting(setup: Setup) -> Degree? {
+  bearing = setup.aim.bearing()
+  nearest = bearing.round()
+  next_nearest = if nearest < bearing { nearest + 1.0 } else { nearest - 1.0 }
+  [nearest, next_nearest].map(on_scale).first_where(degree => heading(degree).is_in_pan(setup))
+}
+
+fn on_scale(whole_degrees: F64) -> Degree {
+  (whole_degrees.to_int() else panic("a bearing is finite")).floor_mod(360)
+}
+
+// Where a whole degree points. Only the multiples of 45 have a rational slope, so each of the
+// others is known by a sliver around it.
+type Heading = exactly(Vector) | inside(Arc)
+
+// A sliver reaches this many degrees each way. With edges this long, that's several times as far as
+// rounding can move them.
+const sliver_margin = 1e-12
+const sliver_length = 1_000_000_000_000_000
+
+fn heading(degree: Degree) -> Heading {
+  if degree % 45 == 0 { return :exactly(shots.nearest_aim(F64(degree), 1)) }
+  :inside(Arc {
+    left: shots.nearest_aim(F64(degree) - sliver_margin, sliver_length),
+    right: shots.nearest_aim(F64(degree) + sliver_margin, sliver_length),
+  })
+}
+
+fn Heading.is_in_pan(self, setup: Setup) -> Bool {
+  (left, right) = (setup.leftmost, setup.rightmost)
+  match self {
+    :exactly(aim) => angles.is_between(left, aim, right)
+    :inside(sliver) => turn(left, right) > 0 and Arc { left, right }.contains(sliver)
+  }
+}
