@@ -1,4 +1,4 @@
-// camera-spots SCENE [--at COLUMN,ROW]
+// camera-spots SCENE [--at COLUMN,ROW] [--degrees]
 //
 // Exits with 1 if some shot has no position, with 2 if the scene or the command line is wrong, and
 // with 101 or 141 if the report can't be written.
@@ -7,13 +7,14 @@ import io
 import system
 import ./floor { Point }
 import ./plan
-import ./report
+import ./report { AimUnit }
 import ./scene { InvalidScene, Scene }
 
 // Maps where the camera can stand for each shot of a scene, and groups the shots that share a spot.
 data Options {
   scene: cli.FileOrDash,  // the floor plan and the shots, or - for standard input
   at: Point?,             // give each shot's aim from this one point, or why it has none
+  degrees: Bool,          // give aims in whole degrees, clockwise from north, where one works
 }
 
 Options is cli.Cli { scene as "SCENE", at as "--at COLUMN,ROW" }
@@ -53,9 +54,10 @@ fn main() -> u8 {
   }
 
   planned = plan.make(given)
+  unit: AimUnit = if options.degrees { :degrees } else { :squares }
   text = match options.at {
-    some(camera) => report.one_point(given.room, planned, camera)
-    none => report.whole(given.room, planned)
+    some(camera) => report.one_point(given.room, planned, camera, unit)
+    none => report.whole(given.room, planned, unit)
   }
 
   io.write_stdout("{text}\n") catch e { return report_lost_output(e) }

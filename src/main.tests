@@ -724,6 +724,122 @@ test "--at needs a free point" with scenarios {
   })
 }
 
+const breakfast = """
+  {kitchen}
+  shot master 36:18 A B
+  conversation breakfast A B
+  shot ann 36:85 A:front size 1.5-3
+  shot ben 36:85 B:front size 1.5-3
+  """
+
+test "--degrees gives each spot's aims as bearings, and leaves the rest of the report alone"
+    with scenarios {
+  spot_lists = """
+    Spot 1 at 4,5
+      master  -      aim 49° (pan 40.7° to 53.9°)
+      ben     right  aim 79° (pan 73.7° to 86.7°), 2.6 squares wide
+
+    Spot 2 at 9,4
+      ann  neutral  aim 267° (pan 266.2° to 269.3°), 1.7 squares wide
+    """
+  shortfall = """
+    No position for: tight
+      tight without its views: 1 position
+      tight without its size: 20 positions
+    """
+  with_tight = "{breakfast}\nshot tight 36:50 B:front size 1-1.5"
+  with_tool(() => {
+    expect run_command("- --degrees", input: breakfast)
+      == CommandResult { exit_code: 0, stdout: "{printed_maps(breakfast)}{spot_lists}\n" }
+    expect run_command("--degrees -", input: with_tight) == CommandResult {
+      exit_code: 1,
+      stdout: "{printed_maps(with_tight)}{spot_lists}\n\n{shortfall}\n",
+    }
+  })
+}
+
+fn printed_maps(input: Str) -> Text { run_command("-", input).stdout.cut_text("Spot 1 at").0 }
+
+test "--degrees changes just the aims that --at gives" with scenarios {
+  in_degrees = """
+    From 3,7
+      master  -      aim 41° (pan 39.9° to 41.9°)
+      ann     right  no: not A's front
+      ben     right  no: too far
+    """
+  in_squares = """
+    From 4,5
+      master  -      aim 7 east, 6 north (pan 40.7° to 53.9°)
+      ann     right  no: the lens is too narrow
+      ben     right  aim 5 east, 1 north (pan 73.7° to 86.7°), 2.6 squares wide
+    """
+  with_tool(() => {
+    for command in ["- --at 3,7 --degrees", "--at 3,7 --degrees -", "--degrees --at 3,7 -"] {
+      expect run_command(command, input: breakfast)
+        == CommandResult { exit_code: 0, stdout: "{in_degrees}\n" }
+    }
+
+    expect run_command("- --at 4,5", input: breakfast)
+      == CommandResult { exit_code: 0, stdout: "{in_squares}\n" }
+    expect run_command("- --degrees --at 1,1", input: breakfast)
+      == refusal("1,1 isn't a free point of the floor")
+  })
+}
+
+// Plans a scene in which every shot works, and returns the shots' lines for one point.
+fn aims_in_degrees(input: Str, point: Str) -> List<Text> {
+  ran = run_command("--degrees - --at {point}", input)
+  lines = ran.stdout.lines()
+  expect ran.exit_code == 0 and lines[0] == "From {point}"
+  lines[1..].map(line => "{line}")
+}
+
+test "degrees run clockwise from north, with no padding, and 360 is 0" with scenarios {
+  cross = """
+    ...A...
+    .......
+    .......
+    D.....B
+    .......
+    .......
+    ...C...
+    shot n 36:50 A
+    shot e 36:50 B
+    shot s 36:50 C
+    shot w 36:50 D
+    shot nw 36:10 D A
+    """
+  hall = "A......\n.......\n.......\n.....B.\n" + ".......\n".repeat(9) + "shot two 36:58 A B"
+  with_tool(() => {
+    expect aims_in_degrees(cross, "4,4") == [
+      "  n   -  aim 0° (pan 351.6° to 8.4°)",
+      "  e   -  aim 90° (pan 81.6° to 98.4°)",
+      "  s   -  aim 180° (pan 171.6° to 188.4°)",
+      "  w   -  aim 270° (pan 261.6° to 278.4°)",
+      "  nw  -  aim 315° (pan 310.4° to 319.6°)",
+    ]
+    expect aims_in_degrees(hall, "4,13") == ["  two  -  aim 0° (pan 359.2° to 0.3°)"]
+  })
+}
+
+// The first two aims are 74.48 and 66.57 degrees.
+test "an aim isn't rounded to a degree that would spoil the shot" with scenarios {
+  with_tool(() => {
+    expect aims_in_degrees("{kitchen}\nshot ann 36:35 A", "2,4")
+      == ["  ann  -  aim 75° (pan 74.1° to 75.0°)"]
+    expect aims_in_degrees("{kitchen}\nshot ben 36:200 B", "3,7")
+      == ["  ben  -  aim 30 east, 13 north (pan 66.5° to 66.8°)"]
+    expect aims_in_degrees("A.\nshot ann 2 A", "2,1") == ["  ann  -  aim 270° (no room to pan)"]
+  })
+}
+
+test "--degrees is in the help, and takes no value" with scenarios {
+  with_tool(() => {
+    expect run_command("--help").stdout.contains("--degrees")
+    expect run_command("hallway --degrees=5").exit_code == 2
+  })
+}
+
 const close_ups =
   "A..\n..B\nface A 3,1\nface B west\nshot a 2 A:front size 1.5-4\nshot b 2 B:back A size 1-9"
 
@@ -732,7 +848,7 @@ test "a damaged scene is refused or planned, and never panics" (position: u16, n
   index = Int(position) % input.size
   if new_byte is some(byte) { input[index] = byte } else { input.truncate(index) }
   given = scene.parse(input.utf8_lossy()) catch _ { return }
-  expect report.whole(given.room, plan.make(given)).contains("Shot ")
+  expect report.whole(given.room, plan.make(given), :squares).contains("Shot ")
 }
 
 test "a random scene's report, --at and exit code agree with the ray caster" (seed: u64)

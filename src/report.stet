@@ -9,9 +9,12 @@ import ./plan { Plan, Section, Staging }
 import ./shots { Setup, Shot }
 import ./sight { View }
 import ./spots { Spot }
+import ./tripod
+
+pub type AimUnit = squares | degrees
 
 // A map for each shot, and then the spots.
-pub fn whole(room: Floor, planned: Plan) -> Text {
+pub fn whole(room: Floor, planned: Plan, unit: AimUnit) -> Text {
   claim terminates
 
   var paragraphs: List<Text> = [maps.legend], impossible = List<Text>()
@@ -28,13 +31,13 @@ pub fn whole(room: Floor, planned: Plan) -> Text {
     paragraphs.push("Camera spots\n{maps.of_spots(room, planned.spots)}")
   }
 
-  for index, spot in planned.spots { paragraphs.push(spot_list(index + 1, spot, planned)) }
+  for index, spot in planned.spots { paragraphs.push(spot_list(index + 1, spot, planned, unit)) }
   if not impossible.is_empty() { paragraphs.push(shortfall(impossible, planned.concessions)) }
   paragraphs.join("\n\n")
 }
 
 // Each shot's aim from a free point, or why it has none.
-pub fn one_point(room: Floor, planned: Plan, camera: Point) -> Text {
+pub fn one_point(room: Floor, planned: Plan, camera: Point, unit: AimUnit) -> Text {
   require room.free.has(camera)
   claim terminates
 
@@ -42,7 +45,7 @@ pub fn one_point(room: Floor, planned: Plan, camera: Point) -> Text {
   var rows = List<List<Text>>()
   for section in planned.sections {
     for found in section.coverages {
-      rows.push(shot_row(found.shot, section, camera, verdict(found, view)))
+      rows.push(shot_row(found.shot, section, camera, verdict(found, view, unit)))
     }
   }
 
@@ -50,8 +53,8 @@ pub fn one_point(room: Floor, planned: Plan, camera: Point) -> Text {
 }
 
 // An aim only ever comes from the plan, so this offers nothing that the maps don't.
-fn verdict(found: Coverage, view: View) -> Text {
-  if found.setup_at(view.camera) is some(setup) { return instructions(found.shot, setup) }
+fn verdict(found: Coverage, view: View, unit: AimUnit) -> Text {
+  if found.setup_at(view.camera) is some(setup) { return instructions(found.shot, setup, unit) }
   match found.shot.seek(view) {
     :usable(_) => "no: across the line"
     :obstructed(actor) => "no: {actor.letter} is obstructed"
@@ -80,9 +83,9 @@ fn with_view(actor: Actor, shot: Shot) -> Text {
   "{actor.letter}:{asked.aspect}"
 }
 
-fn spot_list(number: Int, spot: Spot, planned: Plan) -> Text {
+fn spot_list(number: Int, spot: Spot, planned: Plan, unit: AimUnit) -> Text {
   rows = spot.placements.map(placed => {
-    remark = instructions(placed.shot, placed.setup)
+    remark = instructions(placed.shot, placed.setup, unit)
     shot_row(placed.shot, planned.section_of(placed.shot), spot.camera, remark)
   })
 
@@ -105,15 +108,20 @@ fn shot_row(shot: Shot, section: Section, camera: Point, remark: Str) -> List<Te
 
 fn aligned(rows: [List<Text>]) -> Text { unicode.format_table(rows, []).trim_end() }
 
-fn instructions(shot: Shot, setup: Setup) -> Text {
-  aim = "aim {direction(setup.aim)} ({pan_range(setup)})"
+fn instructions(shot: Shot, setup: Setup, unit: AimUnit) -> Text {
+  aim = "aim {aim_in(unit, setup)} ({pan_range(setup)})"
   if shot.size is none { return aim }
 
   tenths = shot.picture_from(setup.camera).tenths()
   "{aim}, {tenths / 10}.{tenths % 10} squares wide"
 }
 
-// An aim is printed exactly, since a rounded bearing could bring a stand into the frame.
+// If no whole degree would work, the aim stays in squares, which are exact.
+fn aim_in(unit: AimUnit, setup: Setup) -> Text {
+  if unit == :degrees and tripod.setting(setup) is some(degree) { return "{degree}°" }
+  direction(setup.aim)
+}
+
 fn direction(aim: Vector) -> Text {
   divisor = aim.east.abs().gcd(aim.north.abs())
   (east, north) = (aim.east / divisor, aim.north / divisor)

@@ -114,7 +114,7 @@ test "the maps and setups that are printed agree with the ray caster" (seed: u64
   }
 
   given = scene.parse(text)
-  printed = whole(given.room, plan.make(given))
+  printed = whole(given.room, plan.make(given), :squares)
   expect not printed.contains(if printed.contains("A's left") { "  right  " } else { "  left  " })
 
   lines = printed.lines()
