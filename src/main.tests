@@ -870,13 +870,21 @@ fn check_against_model(given: random_scenes.Scene, edit rng: random.Rng) {
     whole = run_command("-", input: given.written())
     expect whole.stderr == ""
     expect whole.exit_code == report_model.check_report(given, whole.stdout)
+    check_in_degrees(given, "-", whole)
 
     var free = given.squares('.')
     rng.shuffle(edit free)
     for camera in free.first_items(8) {
-      ran = run_command("- --at {camera.column},{camera.row}", input: given.written())
+      command = "- --at {camera.column},{camera.row}"
+      ran = run_command(command, input: given.written())
       expect ran.stderr == "" and ran.exit_code == whole.exit_code
       report_model.check_point(given, camera, ran.stdout, whole.stdout)
+      check_in_degrees(given, command, ran)
     }
   })
+}
+
+fn check_in_degrees(given: random_scenes.Scene, command: Str, in_squares: CommandResult) {
+  expect run_command("{command} --degrees", input: given.written())
+    == CommandResult { ..in_squares, stdout: report_model.in_degrees(given, in_squares.stdout) }
 }

@@ -337,3 +337,37 @@ fn bearing_of(aim: Str) -> F64 {
 
   east.atan2(north).to_degrees()
 }
+
+// What --degrees should make of a report or of --at's answer, given what's printed without it.
+pub fn in_degrees(given: Scene, printed: Str) -> Text {
+  shots = given.sequences.flat_map(sequence => sequence.shots)
+  var expected = "", panorama: Panorama? = none
+  for line in printed.lines() {
+    words = line.words().list()
+    if line.starts_with("Spot ") or line.starts_with("From ") {
+      camera = given.squares('.').first_where(free => line.ends_with(" {free.column},{free.row}"))
+        else panic("the camera is on free floor")
+      panorama = Panorama(given.rows, camera.column, camera.row)
+    }
+
+    if panorama is some(seen) and line.cut_text(" aim ") is (start, some(remark)) {
+      shot =
+        shots.first_where(other => other.name == words[0]) else panic("the shot is in the scene")
+      (aim, _) = remark.cut_text(" (")
+      expected += "{start} aim {aim_in_degrees(aim, shot, seen)}{remark[aim.size..]}\n"
+    } else {
+      expected += "{line}\n"
+    }
+  }
+
+  expected
+}
+
+fn aim_in_degrees(aim: Str, shot: Shot, panorama: Panorama) -> Text {
+  bearing = bearing_of(aim)
+  nearest = List
+    .filled_by(360, degree => degree)
+    .sorted_by(degree => ray_caster.degrees_apart(F64(degree), bearing))
+    .first_where(degree => panorama.works(shot.actors, half_lens(shot), F64(degree)))
+  if nearest is some(degree) { "{degree}°" } else { aim }
+}
