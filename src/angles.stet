@@ -20,6 +20,8 @@ pub fn turn(from: Vector, to: Vector) -> i128 {
 // Whether a clockwise turn from `first` to `last` meets `aim`. Both ends count, and they may be the
 // same.
 pub fn is_between(first: Vector, aim: Vector, last: Vector) -> Bool {
+  claim result == rays.is_between(first.ray(), aim.ray(), last.ray())
+
   along = i128(first.east) * aim.east + i128(first.north) * aim.north
   is_at_start = turn(first, aim) == 0 and along > 0
   (is_at_start or turn(first, aim) > 0) and turn(aim, last) >= 0

@@ -50,3 +50,16 @@ test "a single aim that's not a whole degree has no setting" {
   only = Vector { east: 1, north: 2 }
   expect setting_between(only, only, only) is none
 }
+
+// The proof takes it on trust that a heading holds its degree.
+test "each degree's heading holds it" {
+  for degree in 0..360 {
+    bearing = F64(if degree > 180 { degree - 360 } else { degree })
+    match heading(degree) {
+      :exactly(aim) => { expect aim.bearing() == bearing }
+      :inside(sliver) => {
+        expect sliver.left.bearing() < bearing < sliver.right.bearing()
+      }
+    }
+  }
+}
