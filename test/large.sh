@@ -51,6 +51,16 @@ From 100000,1
   wide    -  aim 1 west (pan 180.1° to 359.9°)
 END
 
+code=0
+"$PROGRAM" corridor --at 100000,1 --degrees > out || code=$?
+test "$code" = 1
+diff - out <<'END'
+From 100000,1
+  narrow  -  no: the lens is too narrow
+  normal  -  aim 270° (pan 243.5° to 296.5°)
+  wide    -  aim 270° (pan 180.1° to 359.9°)
+END
+
 # So do the furthest target and the widest size.
 {
   head -n 1 corridor
