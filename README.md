@@ -118,6 +118,21 @@ For the aims from any other free point, or the reason that there are none, use `
       ann     right  no: not A's front
       ben     right  no: too far
 
+To set the camera by the scale on the tripod's head, add `--degrees`, before or after the scene and
+`--at`. Each aim is then its bearing, clockwise from north, to the nearest whole degree from `0°` to
+`359°`. Nothing else in the report changes.
+
+    Spot 2 at 9,4
+      ann  neutral  aim 267° (pan 266.2° to 269.3°), 1.7 squares wide
+
+If a pan is under a degree and a half, the nearest degree may be outside it, where it would crop an
+actor or show equipment. Then you get the next nearest, and if no whole degree works, the aim stays
+in squares. These are for `shot ann 36:35 A` from 2,4, whose aim is just under 74.5°, and for
+`shot ben 36:200 B` from 3,7:
+
+      ann  -  aim 75° (pan 74.1° to 75.0°)
+      ben  -  aim 30 east, 13 north (pan 66.5° to 66.8°)
+
 ## What's proved and what's tested
 
 An aim *works* if every ray from the camera into a required actor's square is in the frame and meets
@@ -150,6 +165,8 @@ These are proved of the steps before and after the plan:
   message, and that this ends the command with no plan, are only tested.
 - A `face` line changes no conversation or shot that's been read, and begins no new one.
 - For a given lens, point and mark, the width in tenths is the nearest, with halves rounded up.
+- A whole degree that's chosen for a setup works. The proof takes a multiple of 45° as one exact aim,
+  and any other degree as every aim in a tiny arc. That those hold the true bearing is only tested.
 - For a given line, a point's label is `neutral` just when it's exactly on the line, and is
   otherwise the side that it's on. For a given shot and line, each point gets the `o`, `n`, `:` or
   `x` that the legend says, or none.
@@ -161,6 +178,8 @@ The proofs stop at text, both coming in and going out. These are only tested:
   are the ones you wrote.
 - Printing the report: which line it uses for each shot, the count of positions, the layout of the
   maps, the words for an aim and its width, and turning a pan into degrees.
+- That `--degrees` prints the nearest whole degree that works, whenever there is one, and changes
+  nothing else.
 - What `--at` prints, and the rest of the exit code's rules.
 - Which side, spots and aim are preferred, which spots are dropped, and the order of the spots and
   their shots. The grouping doesn't always find the fewest spots possible.
@@ -168,9 +187,9 @@ The proofs stop at text, both coming in and going out. These are only tested:
 For those, the command is run on random scenes, and what it prints is compared with an independent
 ray caster. That also tests what the proofs take a ray, a square and a frame to be. The scenes have
 floors of up to 16 by 13, up to three conversations with and without a given side, and shots outside
-them, with and without `face` lines, views and sizes. Comments, line endings, decimal ratios and sizes,
-keywords with capitals and the dropping of spots have random tests of their own. Other mistakes in a
-scene, and large floors, have fixed cases.
+them, with and without `face` lines, views and sizes. Each is run with and without `--degrees`.
+Comments, line endings, decimal ratios and sizes, keywords with capitals and the dropping of spots
+have random tests of their own. Other mistakes in a scene, and large floors, have fixed cases.
 
 Parsing a scene, planning it and putting the plan into words are proved to finish, but not to be
 free of panics. Overflow is checked at run time, and so is that a pan with a left end has a right one.
