@@ -135,21 +135,22 @@ in squares. These are for `shot ann 36:35 A` from 2,4, whose aim is just under 7
 
 ## What's proved and what's tested
 
-An aim *works* if every ray from the camera into a required actor's square is in the frame and meets
-no wall, stand or other actor first, and no ray in the frame gets into a stand's square without
-meeting a wall first. These are proved of the plan for any scene:
+A *setup* is a point, an aim and a pan that's offered for a shot, and the *plan* is all the setups,
+sides and spots, before they're printed. An aim *works* if each required actor's whole square is in
+the frame with no wall, stand or other actor in front, and no part of a stand's square is in the
+frame unless a wall hides it. These are proved of the plan for any scene:
 
 - Every setup is on free floor, and its aim works.
 - Every setup has each view and the size that its shot asks for. Which way each actor faces for a
   shot, given the lines above it, is only tested.
-- Every aim in a setup's pan works, and none outside it does.
+- Every aim in a setup's exact pan works, and none outside it does. The printed pan is rounded inward.
 - No position is missed. If a free point on an allowed side has the shot's views and size, and any aim
-  works from it, the shot has a setup there. The points that it lists as across the line are just
-  those on the other side that would be positions.
+  works from it, the shot has a setup there. A point counts as across the line just when its side is
+  all that rules it out.
 - A conversation's setups are never on both sides of its line, nor opposite a side that you chose.
-- The name, line and side that the plan gives for a heading, labels and maps are that
-  conversation's, and its setups are on that side or neutral. Shots outside a conversation are kept
-  to no side.
+  This holds for each conversation by itself, so two with the same speakers may get opposite sides.
+- The plan gives each conversation its own name and line, and its setups are on the side that the
+  plan names, or neutral. Shots outside a conversation are kept to no side.
 - Each shot that has a position is in exactly one group, with one of its own setups at that spot.
 - No spot is needless: each has a shot that can be taken from no other listed spot.
 - Each shot is at the first of the listed spots from which it can be taken.
@@ -161,12 +162,13 @@ These are proved of the steps before and after the plan:
 - In a scene that's accepted, the free points, walls, stands and marks are just those in the rows
   that were read. Each actor and speaker has a mark there. No two shots share a name, and no two
   conversations do. That both ways of typing an accent make one name is only tested.
-- A `shot` line whose ratio is a lone number above 4 is refused as it's added to the scene. The
-  message, and that this ends the command with no plan, are only tested.
+- A `shot` line whose ratio is a lone number above 4 is refused. Reading the number, the message, and
+  that this ends the command with no plan are only tested.
 - A `face` line changes no conversation or shot that's been read, and begins no new one.
-- For a given lens, point and mark, the width in tenths is the nearest, with halves rounded up.
-- A whole degree that's chosen for a setup works. The proof takes a multiple of 45° as one exact aim,
-  and any other degree as every aim in a tiny arc. That those hold the true bearing is only tested.
+- For a given lens, point and mark, the picture's width is right to the nearest tenth, with halves
+  rounded up.
+- With `--degrees`, each whole degree is checked against the pan before it's offered, and one that
+  passes works. Turning a degree into a direction on the floor, for that check, is only tested.
 - For a given line, a point's label is `neutral` just when it's exactly on the line, and is
   otherwise the side that it's on. For a given shot and line, each point gets the `o`, `n`, `:` or
   `x` that the legend says, or none.
@@ -191,9 +193,11 @@ them, with and without `face` lines, views and sizes. Each is run with and witho
 Comments, line endings, decimal ratios and sizes, keywords with capitals and the dropping of spots
 have random tests of their own. Other mistakes in a scene, and large floors, have fixed cases.
 
-Parsing a scene, planning it and putting the plan into words are proved to finish, but not to be
-free of panics. Overflow is checked at run time, and so is that a pan with a left end has a right one.
+Reading a scene, planning it and putting the plan into words are proved to finish, but they could
+finish by stopping with an internal error. For example, it's checked on every run, and not proved,
+that no number overflows and that each pan has both its ends.
 
 A floor of 100 by 100 squares with a wall around it, 20 stands and 40 shots takes a second or two,
 however many conversations it has. One of 300 by 300 takes about 20 times as long, and half a
-gigabyte. The time grows with the free points times the stands times the squares of wall.
+gigabyte. The time grows with the free points times the squares of equipment, and with the walls and
+the shots. So 1,000 squares of equipment on the smaller floor take about a minute.
