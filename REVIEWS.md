@@ -55,3 +55,66 @@ is the floor of examples/kitchen.scene.
    where 3,7 and 7,9 would do.
 6. **Large blocks of equipment are slow.** With 40 shots on 100 by 100, 400 squares of `*` took 22
    seconds, and 980 took 69. That's far beyond a cramped location.
+
+## 2027-01-08, second review, at 91dac33
+
+**No bug found.**
+
+Tried, on the built program, looking where the review above didn't:
+
+- 1,500 random scenes against a new model, which walks rays through the grid. They had corridors one
+  square wide, diagonal walls, up to 26 actors, 8 conversations and 11 spots, and lenses from `36:400`
+  to `1000:0.01`, decimal ones included. Maps, counts, spots, `--at`'s reasons and about 16,000 aims,
+  pans and widths all agreed.
+- The kitchen cut short at every byte, in UTF-16 and in Latin-1. Pasted no-break spaces, zero-width
+  characters and dashes, a name of 100,000 letters, and a file name that isn't UTF-8.
+- Input that trickles in, a slow reader, a full disk, a limit on the file's size, and signals while it
+  reads, plans and writes. A report that was cut short never had exit code 0 or 1.
+- Floors of 100 by 100 with thousands of walls, or 182 spots, and 1,000 conversations on 30 by 30.
+  None took over 4 seconds.
+
+### For the owner to decide
+
+Each of these follows README.md or NOTES.md, but could hurt a crew. The worst is first. Of the
+questions above, the ticket in 2709025 already answers 1, 3 and 5: the owner wants them as they are.
+
+1. **A master that's written as in README.md's example can be across the line, with no warning.**
+   The example puts the master of both speakers above their conversation, where it's kept to no side.
+   Here `ann` and `ben` are shot from 7,5, on A's right, and `master` from 2,2, on A's left, with its
+   side shown as `-` and exit code 0. So the cut from the master to either single crosses the line.
+   With these four lines, that happened in 51 of the 448 random rooms where each shot had a position.
+   Should the example put its master in the conversation, or the report warn of such a shot?
+
+       ###########
+       #.........#
+       #.........#
+       #...A....B#
+       #.**......#
+       ###########
+       shot master 36:18 A B
+       conversation t A B
+       shot ann 36:50 A:front
+       shot ben 36:50 B:front
+
+2. **Two floor plans of the same width are joined into one.** Blank lines and comments between rows
+   are skipped, so here A is shot from 5,5, which is upstairs. Should a row after a blank line be
+   refused?
+
+       A....
+       .....
+
+       // upstairs
+       .....
+       .....
+       .....
+       shot a 36:135 A
+
+3. **A shot that looks as if it's after a conversation is still in it.** README.md's example indents
+   a conversation's shots, but indentation means nothing, and no line ends a conversation. In the
+   kitchen, this ends with `No position for: wide`, though `wide` has 11 positions if it's moved to
+   the top. Only the `x` marks on its map say why. Should that last line say "across the line"?
+
+       conversation t A B left
+         shot ann 36:85 A:front
+
+       shot wide 36:18 A B
