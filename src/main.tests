@@ -289,6 +289,80 @@ test "both speakers' faces are shot at the size that's asked for" with scenarios
   })
 }
 
+const example: [u8] = embed "../examples/kitchen.scene"
+
+test "the example keeps its master on the same side as its singles" with scenarios {
+  expected = """
+    o usable   n neutral and usable   : neutral but not usable   x across the line
+    # wall     = furniture            * equipment                North is up.
+
+    Conversation breakfast: keep to A's right, as A faces B
+
+    Shot master (A B): 11 positions
+                          1 1 1 1 1
+        1 2 3 4 5 6 7 8 9 0 1 2 3 4
+      1 # # # # # # # # # # # # # #
+      2 # * . . . . . . . . . . . #
+      3 # . . . . . . . . . . . . #
+      4 # : : : A : = = : B : : : #
+      5 # . . o . . = = . . . . . #
+      6 # . o o . . . . . . . . . #
+      7 # * o o o . . . . . . . * #
+      8 # . . o o o . . . . . . . #
+      9 # # # # # o o # # # # # # #
+
+    Shot ann (A:front): 1 position
+                          1 1 1 1 1
+        1 2 3 4 5 6 7 8 9 0 1 2 3 4
+      1 # # # # # # # # # # # # # #
+      2 # * . . . . . . . . . . . #
+      3 # . . . . . . . x x . . . #
+      4 # : : : A : = = n B : : : #
+      5 # . . . . . = = . . . . . #
+      6 # . . . . . . . . . . . . #
+      7 # * . . . . . . . . . . * #
+      8 # . . . . . . . . . . . . #
+      9 # # # # # . . # # # # # # #
+
+    Shot ben (B:front): 14 positions
+                          1 1 1 1 1
+        1 2 3 4 5 6 7 8 9 0 1 2 3 4
+      1 # # # # # # # # # # # # # #
+      2 # * . x . . . . . . . . . #
+      3 # . . x x x . . . . . . . #
+      4 # : : : A n = = : B : : : #
+      5 # . . o o o = = . . . . . #
+      6 # . . o o o o . . . . . . #
+      7 # * . o o o o . . . . . * #
+      8 # . . . o o . . . . . . . #
+      9 # # # # # . . # # # # # # #
+
+    Camera spots
+                          1 1 1 1 1
+        1 2 3 4 5 6 7 8 9 0 1 2 3 4
+      1 # # # # # # # # # # # # # #
+      2 # * . . . . . . . . . . . #
+      3 # . . . . . . . . . . . . #
+      4 # . . . A . = = 2 B . . . #
+      5 # . . 1 . . = = . . . . . #
+      6 # . . . . . . . . . . . . #
+      7 # * . . . . . . . . . . * #
+      8 # . . . . . . . . . . . . #
+      9 # # # # # . . # # # # # # #
+
+    Spot 1 at 4,5
+      master  right  aim 7 east, 6 north (pan 40.7° to 53.9°)
+      ben     right  aim 5 east, 1 north (pan 73.7° to 86.7°), 2.6 squares wide
+
+    Spot 2 at 9,4
+      ann  neutral  aim 21 west, 1 south (pan 266.2° to 269.3°), 1.7 squares wide
+    """
+  with_tool(() => {
+    expect run_command("-", input: example.utf8_lossy())
+      == CommandResult { exit_code: 0, stdout: "{expected}\n" }
+  })
+}
+
 test "each view has its part of the floor, which turns with the actor" with scenarios {
   input = """
     ......=
