@@ -363,6 +363,51 @@ test "the example keeps its master on the same side as its singles" with scenari
   })
 }
 
+test "the example's shots, copied into any room, are all taken from one side" (seed: u64) {
+  var rng = random.new(seed)
+  room = random_scene(edit rng)
+  script = example.utf8_lossy().lines().filter(line => not kitchen.lines().has(line)).join("\n")
+  talk = random_scenes.Conversation { name: "any", first: 'A', second: 'B', side: none }
+  sides = plan.make(scene.parse("{room.rows.join("\n")}\n{script}")).sections
+    .flat_map(section => section.coverages.flat_map(found => found.setups))
+    .map(setup => {
+      room.side(talk, random_scenes.Square { column: setup.camera.column, row: setup.camera.row })
+    })
+
+  expect not (sides.has("left") and sides.has("right"))
+}
+
+const readme: [u8] = embed "../README.md"
+
+// The indented paragraphs of one of README.md's sections, without their indentation.
+fn samples(heading: Str) -> List<Text> {
+  readme.utf8_lossy()
+    .split_text("\n## ")
+    .filter(section => section.starts_with(heading))[0]
+    .split_text("\n\n")
+    .filter(paragraph => paragraph.starts_with("    "))
+    .map(paragraph => paragraph.lines().map(line => line[4..]).join("\n"))
+}
+
+test "README.md shows the example as it is, and reports as they're printed" with scenarios {
+  input = example.utf8_lossy()
+  expect samples("Writing a scene").join("\n\n") == input.trim_end()
+  with_tool(() => {
+    printed = [
+      run_command("-", input).stdout,
+      run_command("-", input: "{input}shot tight 36:50 B:front size 1-1.5").stdout,
+      "$ tmp/camera-spots examples/kitchen.scene --at 3,7\n{run_command("- --at 3,7", input).stdout}",
+      run_command("- --degrees", input).stdout,
+      run_command("- --degrees --at 2,4", input: "{kitchen}\nshot ann 36:35 A").stdout
+        + run_command("- --degrees --at 3,7", input: "{kitchen}\nshot ben 36:200 B").stdout
+          .trim_prefix("From 3,7\n"),
+    ]
+    for sample in samples("Reading the report") {
+      expect printed.any(text => text.contains("{sample}\n"))
+    }
+  })
+}
+
 test "each view has its part of the floor, which turns with the actor" with scenarios {
   input = """
     ......=
