@@ -26,9 +26,8 @@ A scene is a floor plan, with north at the top, and then the shots. This is exam
     #............#
     #####..#######
 
-    shot master 36:18 A B
-
     conversation breakfast A B
+      shot master 36:18 A B
       shot ann 36:85 A:front size 1.5-3
       shot ben 36:85 B:front size 1.5-3
 
@@ -46,8 +45,9 @@ A scene is a floor plan, with north at the top, and then the shots. This is exam
   A lone number has to be 4 or less, so that a focal length such as `50` is never taken for a ratio.
 - `conversation NAME SPEAKER SPEAKER` keeps the shots below it, up to the next conversation, on one
   side of the line through the speakers. To choose the side yourself, add `left` or `right`, which
-  is the first speaker's as they face the second. Shots that belong to no conversation go first.
-  This line also turns the two speakers toward each other.
+  is the first speaker's as they face the second. This line also turns the two speakers toward each
+  other. A shot above the first conversation is kept to no side, even if it shows both speakers, and
+  its side is printed as `-`. So put a master inside its conversation.
 - `face ACTOR TARGET`, anywhere after the floor's last row, turns an actor for the shots below it.
   The target is one of the eight directions `north`, `northeast` and so on, another actor's letter,
   or any square of the plan but the actor's own, such as `7,1`. An actor has no facing at first, and
@@ -89,7 +89,7 @@ exactly on the line is neutral, and is `n` if the shot works there and `:` if it
 Then comes a map of the camera's spots, and the shots to take from each:
 
     Spot 1 at 4,5
-      master  -      aim 7 east, 6 north (pan 40.7° to 53.9°)
+      master  right  aim 7 east, 6 north (pan 40.7° to 53.9°)
       ben     right  aim 5 east, 1 north (pan 73.7° to 86.7°), 2.6 squares wide
 
     Spot 2 at 9,4
@@ -114,7 +114,7 @@ For the aims from any other free point, or the reason that there are none, use `
 
     $ tmp/camera-spots examples/kitchen.scene --at 3,7
     From 3,7
-      master  -      aim 6 east, 7 north (pan 39.9° to 41.9°)
+      master  right  aim 6 east, 7 north (pan 39.9° to 41.9°)
       ann     right  no: not A's front
       ben     right  no: too far
 
@@ -127,8 +127,8 @@ To set the camera by the scale on the tripod's head, add `--degrees`, before or 
 
 If a pan is under a degree and a half, the nearest degree may be outside it, where it would crop an
 actor or show equipment. Then you get the next nearest, and if no whole degree works, the aim stays
-in squares. These are for `shot ann 36:35 A` from 2,4, whose aim is just under 74.5°, and for
-`shot ben 36:200 B` from 3,7:
+in squares. These are for the kitchen's floor with no conversation: `shot ann 36:35 A` from 2,4, whose
+aim is just under 74.5°, and `shot ben 36:200 B` from 3,7:
 
       ann  -  aim 75° (pan 74.1° to 75.0°)
       ben  -  aim 30 east, 13 north (pan 66.5° to 66.8°)

@@ -843,6 +843,7 @@ test "--at needs a free point" with scenarios {
   })
 }
 
+// Unlike the example, this has its master above the conversation, where it's kept to no side.
 const breakfast = """
   {kitchen}
   shot master 36:18 A B
