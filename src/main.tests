@@ -730,6 +730,61 @@ test "a view needs a facing from a line above it" with scenarios {
   })
 }
 
+test "a conversation can't undo a face line that no shot has used" with scenarios {
+  advice = "face line: put that line below the conversation's"
+  both_speakers = """
+    .......
+    .A.B.C.
+    .......
+    conversation one A C
+    shot cat 36:50 C
+    face A south
+    face B north
+    face C north
+
+    // later
+    conversation two B A
+    shot ben 36:50 B
+    """
+  with_tool(() => {
+    input = "{kitchen}\nface A north\nconversation one A B\nshot ann 36:85 A:front\n"
+    expect run_command("-", input) == refusal("line 11: this would undo A's {advice}")
+    expect run_command("-", input: both_speakers)
+      == refusal("line 11: this would undo B's {advice}")
+  })
+}
+
+test "a face line may go above a conversation if it agrees, was used or is for someone else"
+    with scenarios {
+  room =
+    "\n// one room\n\n.........\n.A..B..C.\n  // the rug\n.........\n.........\n.........\n \n\n"
+  script = """
+    face A north
+    face A east
+    face B 1,2
+    face C south
+    conversation one A B right
+    shot ann 36:50 A:front
+    shot cat 36:50 C:front
+    face A south
+    shot ben 36:50 B
+
+    conversation two A B right
+    shot again 36:50 A:front
+    """
+  expected = """
+    From 6,5
+      ann    right  aim 3 west, 2 north (pan 295.3° to 318.8°)
+      cat    right  aim 2 east, 3 north (pan 25.3° to 42.9°)
+      ben    right  aim 1 west, 3 north (pan 332.1° to 348.8°)
+      again  right  aim 3 west, 2 north (pan 295.3° to 318.8°)
+    """
+  with_tool(() => {
+    expect run_command("- --at 6,5", input: room + script)
+      == CommandResult { exit_code: 0, stdout: "{expected}\n" }
+  })
+}
+
 test "a row of the floor isn't lost in the comment above it" with scenarios {
   with_tool(() => {
     expect run_command("- --at 1,1", input: "...A // door\r..=*\nshot ann 2 A\n")
