@@ -114,7 +114,7 @@ pub fn random_directed_scene(edit rng: random.Rng) -> Scene {
 }
 
 // A target for a face line, and its bearing from the actor.
-fn random_target(edit rng: random.Rng, given: Scene, actor: Char, other: Char) -> (Text, F64) {
+pub fn random_target(edit rng: random.Rng, given: Scene, actor: Char, other: Char) -> (Text, F64) {
   mark = given.mark(actor)
   square = Square { column: 1 + rng.below(given.rows[0].size), row: 1 + rng.below(given.rows.size) }
   match rng.below(3) {

@@ -1,5 +1,6 @@
 import random
 import ./random_scenes { random_scene }
+import ./ray_caster
 
 test "a shot belongs to the conversation above it, if there is one" {
   text = """
@@ -165,6 +166,58 @@ test "a conversation turns its speakers toward each other, and nobody else" {
   expect facing_after(lines, 'A') == (2, 1) and facing_after(lines, 'B') == (-2, -1)
   expect facing_after(lines, 'C') is none
   expect facing_after("{lines}\nshot a 1 A\nconversation d B C", 'A') == (2, 1)
+}
+
+// Here, the actors can often face each other by a direction or a square, as well as by a letter.
+const lined_up = random_scenes.Scene { rows: ["A.B.C", ".....", "..D.."], sequences: [] }
+
+test "a conversation is refused just when it would undo a face line with no shot below" (
+  seed: u64,
+) {
+  var rng = random.new(seed), lines = copy lined_up.rows, cast = "ABCD".char_list()
+  var unshot_bearings = Map<Char, F64>()
+  for _ in 0..40 {
+    rng.shuffle(edit cast)
+    (first, second, number) = (cast[0], cast[1], lines.size + 1)
+    match rng.below(5) {
+      0 => {
+        lines.push("shot s{number} 1 {first}")
+        unshot_bearings.clear()
+      }
+      1 | 2 => {
+        (target, bearing) = random_scenes.random_target(edit rng, lined_up, first, second)
+        lines.push("face {first} {target}")
+        unshot_bearings[first] = bearing
+      }
+      else => {
+        undone = [(first, second), (second, first)].filter(((speaker, other)) => {
+          toward = random_scenes.bearing(lined_up.mark(speaker), lined_up.mark(other))
+          unshot_bearings.get(speaker) is some(bearing)
+            and ray_caster.degrees_apart(bearing, toward) > ray_caster.tolerance
+        })
+
+        // The reading only gets to the bad last line if the conversation is accepted.
+        line = "conversation c{number} {first} {second}"
+        found = mistake("{lines.join("\n")}\n{line}\nstop")
+        if undone.first() is some((speaker, _)) {
+          expect found
+            == "{number}: this would undo {speaker}'s face line: put that line below the conversation's"
+        } else {
+          expect found == "{number + 1}: expected 'shot', 'conversation' or 'face'"
+          lines.push(line)
+        }
+      }
+    }
+  }
+}
+
+test "a conversation's own mistake is reported before a face line that it would undo" {
+  above = "A.B\nconversation c A B\nshot a 1 A\nface A north\nconversation"
+  expect mistake("{above} d A B up") == "5: expected conversation NAME SPEAKER SPEAKER [left|right]"
+  expect mistake("{above} d\u{1b} A B") == "5: a name can't have control characters"
+  expect mistake("{above} c A B") == "5: there's already a conversation named c"
+  expect mistake("{above} d A C") == "5: there's no actor 'C' on the floor plan"
+  expect mistake("{above} d A A") == "5: the two speakers must be different"
 }
 
 test "a face line leaves the conversation and its line as they were" {
