@@ -22,6 +22,7 @@
 9. No spot is needless: each has a shot that can be taken from no other listed spot.
 10. Every setup that I'm offered has each view and the size that its shot asks for.
 11. `--degrees` changes no position, side, spot or exit code, nor which shots I take from which spot.
+12. A conversation never undoes a `face` line that has had no shot below it.
 
 ## Other rules
 
@@ -30,6 +31,9 @@
 - Only walls hide equipment. A stand behind an actor counts as in view.
 - An actor who isn't required may be in the picture, so long as they cover no part of one who is.
 - A `face` line ends the floor plan, so a row below one is refused. It needs no shot below it.
+- If a conversation would undo both speakers' `face` lines, the message names its first speaker. Any
+  other mistake in that line is reported instead. A conversation with no shots is only noticed at the
+  scene's end, so that comes after.
 - A size goes by the exact width, so the printed one may be just outside it: `size 1-2.45` allows a
   width of 2.45, which is printed as 2.5.
 - A count of positions without a shot's views or size keeps to the plan's side, even where leaving

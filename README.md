@@ -54,6 +54,9 @@ A scene is a floor plan, with north at the top, and then the shots. This is exam
   keeps one until turned again, even into later conversations. Turning a speaker doesn't end the
   conversation, or change its line or what its left and right mean.
 
+To turn a speaker, put the `face` line below the conversation's. A conversation is refused if a
+speaker's latest `face` line has no shot below it yet, and doesn't point exactly toward the other.
+
 A shot may also ask for views and a size:
 
 - An actor who has a facing may have one view. It goes by the angle, at the center of the mark,

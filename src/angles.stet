@@ -17,14 +17,19 @@ pub fn turn(from: Vector, to: Vector) -> i128 {
   i128(from.north) * to.east - i128(from.east) * to.north
 }
 
+pub fn is_same_way(one: Vector, other: Vector) -> Bool {
+  claim result == rays.is_same_way(one.ray(), other.ray())
+
+  along = i128(one.east) * other.east + i128(one.north) * other.north
+  turn(one, other) == 0 and along > 0
+}
+
 // Whether a clockwise turn from `first` to `last` meets `aim`. Both ends count, and they may be the
 // same.
 pub fn is_between(first: Vector, aim: Vector, last: Vector) -> Bool {
   claim result == rays.is_between(first.ray(), aim.ray(), last.ray())
 
-  along = i128(first.east) * aim.east + i128(first.north) * aim.north
-  is_at_start = turn(first, aim) == 0 and along > 0
-  (is_at_start or turn(first, aim) > 0) and turn(aim, last) >= 0
+  (is_same_way(first, aim) or turn(first, aim) > 0) and turn(aim, last) >= 0
 }
 
 // Degrees clockwise from north, between -180 and 180. It's rounded, so no rule depends on it.

@@ -1,5 +1,6 @@
 // Reads a scene: a floor plan, and then shots, conversations and facings. README.md has the format.
 import unicode
+import ./angles
 import ./axis { Axis, Side }
 import ./facing { ActorView, Aspect, Direction, Facing }
 import ./floor { Actor, Floor, Point }
@@ -17,6 +18,8 @@ pub data Scene {
   room: Floor = Floor {},
   sequences: List<Sequence> = [],
   facings: Map<Char, Facing> = Map(),  // by the actor's letter, as of the last line that was read
+  // from the face lines that have no shot below them yet
+  unshot_facings: Map<Char, Facing> = Map(),
 }
 
 // Each actor and speaker is on the floor plan, at the mark that the plan gives them.
@@ -149,6 +152,7 @@ fn Scene.add_shot(edit self, words: [Str]) {
 
   if @sequences.is_empty() { @sequences.push(Sequence { conversation: none }) }
   @sequences[@sequences.size - 1].shots.push(Shot { name, lens: optics, actors, views, size })
+  @unshot_facings.clear()
 }
 
 // Returns the words before `size LEAST-MOST`, or all of them if there's no size.
@@ -193,14 +197,26 @@ fn Scene.add_conversation(edit self, words: [Str]) {
   }
 
   @sequences.push(Sequence { conversation: Conversation { name, line: Axis { from, to }, side } })
-  @facings[from.letter] = from.mark.toward(to.mark)
-  @facings[to.letter] = to.mark.toward(from.mark)
+  @turn_speaker(from.letter, from.mark.toward(to.mark))
+  @turn_speaker(to.letter, to.mark.toward(from.mark))
+}
+
+fn Scene.turn_speaker(edit self, letter: Char, way: Facing) {
+  if @unshot_facings.get(letter) is some(asked) and not angles.is_same_way(asked, way) {
+    fail InvalidLine {
+      message: "this would undo {letter}'s face line: put that line below the conversation's",
+    }
+  }
+
+  @facings[letter] = way
 }
 
 fn Scene.turn_actor(edit self, words: [Str]) {
   [letter, target] = words else fail InvalidLine { message: "expected face ACTOR TARGET" }
   actor = @actor(letter)
-  @facings[actor.letter] = @read_facing(actor, target)
+  way = @read_facing(actor, target)
+  @facings[actor.letter] = way
+  @unshot_facings[actor.letter] = way
 }
 
 fn Scene.read_facing(self, actor: Actor, target: Str) -> Facing {

@@ -162,7 +162,7 @@ test "an actor can face a direction, another actor or any other square" {
 }
 
 test "a conversation turns its speakers toward each other, and nobody else" {
-  lines = "face A south\nconversation c A B"
+  lines = "face A south\nshot first 1 A\nconversation c A B"
   expect facing_after(lines, 'A') == (2, 1) and facing_after(lines, 'B') == (-2, -1)
   expect facing_after(lines, 'C') is none
   expect facing_after("{lines}\nshot a 1 A\nconversation d B C", 'A') == (2, 1)
