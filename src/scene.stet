@@ -6,6 +6,7 @@ import ./facing { ActorView, Aspect, Direction, Facing }
 import ./floor { Actor, Floor, Point }
 import ./lens
 import ./picture { SizeRange }
+import ./rays
 import ./shots { Shot }
 
 // `side` is none if the scene leaves the choice to the program.
@@ -44,6 +45,15 @@ pub spec fn Scene.has_distinct_names(self) -> Bool {
   }
 }
 
+// Each actor whose latest face line has no shot below it still faces the way that it says.
+spec fn Scene.obeys_face_lines(self) -> Bool {
+  every letter: Char {
+    if @unshot_facings.get(letter) is some(asked) {
+      @facings.get(letter) is some(way) and rays.is_same_way(asked.ray(), way.ray())
+    }
+  }
+}
+
 // `line_number` is none if the mistake isn't on any one line.
 pub data InvalidScene { line_number: Int?, message: Text }
 
@@ -57,6 +67,7 @@ pub fn parse(text: Str) -> Scene {
   claim if succeeds { result.is_cast_from_floor() }
   claim if succeeds { result.room.is_as_drawn() }
   claim if succeeds { result.has_distinct_names() }
+  claim if succeeds { result.obeys_face_lines() }
   claim terminates
 
   var scene = Scene {}
@@ -105,6 +116,16 @@ fn Scene.add_line(edit self, line: Str) {
   // Turning an actor can't end a conversation, move its line or change a shot that's above.
   claim if line.words().list() is ["face", ..] { @sequences == old @sequences }
 
+  // A face line is obeyed until there's a shot below it, or another face line for its actor.
+  claim if succeeds and (old self).obeys_face_lines() { @obeys_face_lines() }
+  claim every letter: Char {
+    match line.words().list() {
+      ["shot", ..] => true
+      ["face", typed, ..] if typed == "{letter}" => fails or @unshot_facings.has(letter)
+      else => @unshot_facings.get(letter) == (old @unshot_facings).get(letter)
+    }
+  }
+
   words = line.words().list()
   match words {
     [] => {}
@@ -127,6 +148,9 @@ fn may_be_row(words: [Str]) -> Bool {
 const shot_usage = "expected shot NAME RATIO ACTOR..."
 
 fn Scene.add_shot(edit self, words: [Str]) {
+  claim if succeeds and (old self).is_cast_from_floor() { @is_cast_from_floor() }
+  claim if succeeds and (old self).has_distinct_names() { @has_distinct_names() }
+
   [typed_name, ratio, _, ..] = words else fail InvalidLine { message: shot_usage }
   name = read_name(typed_name)
   if @sequences.any(sequence => sequence.shots.any(shot => shot.name == name)) {
@@ -178,6 +202,9 @@ fn Scene.read_view(self, actor: Actor, typed: Str) -> ActorView {
 }
 
 fn Scene.add_conversation(edit self, words: [Str]) {
+  claim if succeeds and (old self).is_cast_from_floor() { @is_cast_from_floor() }
+  claim if succeeds and (old self).has_distinct_names() { @has_distinct_names() }
+
   side: Side? = match words {
     [_, _, _] => none
     [_, _, _, "left"] => :left
