@@ -785,6 +785,16 @@ test "a face line may go above a conversation if it agrees, was used or is for s
   })
 }
 
+test "two floor plans aren't joined into one" with scenarios {
+  message = "a blank line above this row ended the floor plan"
+  two_rooms = "A....\n.....\n\n// upstairs\n.....\n.....\n.....\nshot a 36:135 A\n"
+  with_tool(() => {
+    expect run_command("-", input: two_rooms) == refusal("line 5: {message}")
+    expect run_command("-", input: "A....\r\n \t\r\n.....\r\nshot a 36:50 A\r\n")
+      == refusal("line 3: {message}")
+  })
+}
+
 test "a row of the floor isn't lost in the comment above it" with scenarios {
   with_tool(() => {
     expect run_command("- --at 1,1", input: "...A // door\r..=*\nshot ann 2 A\n")
