@@ -54,6 +54,25 @@ spec fn Scene.obeys_face_lines(self) -> Bool {
   }
 }
 
+// No blank line has a row above it and another below it.
+spec fn has_one_floor_plan(lines: [Str]) -> Bool {
+  every below in 0..lines.size {
+    not (is_row(lines[below]) and has_blank_below_row(lines[..below]))
+  }
+}
+
+spec fn has_blank_below_row(lines: [Str]) -> Bool {
+  any blank in 0..lines.size {
+    lines[blank].trim().is_empty() and any above in 0..blank { is_row(lines[above]) }
+  }
+}
+
+// In a scene that's accepted, any line with words but no keyword is a row.
+spec fn is_row(line: Str) -> Bool {
+  line.cut_text("//").0.trim_end().words().list() is [first, ..]
+    and first is not "shot" | "conversation" | "face"
+}
+
 // `line_number` is none if the mistake isn't on any one line.
 pub data InvalidScene { line_number: Int?, message: Text }
 
@@ -68,6 +87,7 @@ pub fn parse(text: Str) -> Scene {
   claim if succeeds { result.room.is_as_drawn() }
   claim if succeeds { result.has_distinct_names() }
   claim if succeeds { result.obeys_face_lines() }
+  claim if succeeds { has_one_floor_plan(text.trim_prefix("\u{feff}").lines()) }
   claim terminates
 
   var scene = Scene {}

@@ -53,6 +53,42 @@ test "however a line ends, it's refused or no part of the scene is lost" (seed: 
   }
 }
 
+test "wherever blank lines and comments go, only a blank line between two rows matters" (
+  seed: u64,
+) {
+  var rng = random.new(seed)
+  given = random_scene(edit rng)
+  (blanks, comments) = (["", " ", "\t \r", "\u{c}"], ["//", " // upstairs", "\t//..."])
+  var lines = List<Str>(), is_split = false, refused_line: Int? = none
+  plain = given.written()
+  for index, line in plain.lines() {
+    is_between_rows = 0 < index < given.rows.size
+    for _ in 0..rng.below(3) {
+      // Blank lines are rarer between rows, so that many scenes are accepted.
+      is_blank = rng.below(if is_between_rows { 10 } else { 2 }) == 0
+      lines.push(if is_blank { blanks[rng.below(4)] } else { comments[rng.below(3)] })
+      if is_blank and is_between_rows { is_split = true }
+    }
+
+    lines.push(line)
+    if is_split and refused_line is none { refused_line = lines.size }
+  }
+
+  if refused_line is some(number) {
+    expect mistake(lines.join("\n")) == "{number}: a blank line above this row ended the floor plan"
+  } else {
+    expect parse(lines.join("\n")) == parse(plain)
+  }
+}
+
+test "a row's own mistake is reported before a blank line above it" {
+  expect mistake("A.B\n\n..") == "3: this row should have 3 squares, like the first"
+  expect mistake("A.B\n\n ..") == "3: ' ' isn't a square: use . # = * or a capital letter"
+  expect mistake("A.B\n\n.A.") == "3: actor A has a mark already"
+  expect mistake("A.B\n\n{each("shot a 1 A", "face A B")}\n...")
+    == "4: expected 'shot', 'conversation' or 'face'"
+}
+
 test "a scene that lacks a part is refused" {
   expect mistake("") == "the scene has no floor plan"
   expect mistake("A.B") == "the scene has no shots"
