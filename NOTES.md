@@ -23,6 +23,7 @@
 10. Every setup that I'm offered has each view and the size that its shot asks for.
 11. `--degrees` changes no position, side, spot or exit code, nor which shots I take from which spot.
 12. A conversation never undoes a `face` line that has had no shot below it.
+13. A floor plan never has rows from both sides of a blank line.
 
 ## Other rules
 
@@ -64,8 +65,10 @@
   two decimals gets the same message as any other bad ratio.
 - A name is one word. No two shots share one, and no two conversations do. Case counts, so `1a` and
   `1A` differ, but whether an accented letter is typed as one character or two doesn't.
-- The floor plan's rows are equally long and not indented. `//` begins a comment on any line. Blank
-  lines are skipped, even between rows.
+- The floor plan's rows are equally long and not indented. `//` begins a comment on any line. A line
+  with only a comment isn't blank, and may come between rows. Blank lines anywhere else are skipped.
+- A row below a blank line that has a mistake of its own, such as its length, is refused for that.
+- Only ASCII white space makes a line blank. A no-break space, say, is refused as a mistake.
 - A line of two or more words whose first is `shot`, `conversation` or `face` with any capitals is
   refused with "expected 'shot', 'conversation' or 'face'", wherever it is. A single word such as
   `SHOT` or `FACE` can be a row. Directions, views and `size` are in lower case too.

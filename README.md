@@ -13,7 +13,8 @@ Give `-` in place of a file to read the scene from standard input.
 
 ## Writing a scene
 
-A scene is a floor plan, with north at the top, and then the shots. This is examples/kitchen.scene:
+A scene has one floor plan, with north at the top, and then the shots. A blank line below a row ends
+the floor plan, so another room needs a scene of its own. This is examples/kitchen.scene:
 
     // Ann and Ben talk across the kitchen table.
     ##############

@@ -68,9 +68,10 @@ spec fn has_blank_below_row(lines: [Str]) -> Bool {
 }
 
 // In a scene that's accepted, any line with words but no keyword is a row.
-spec fn is_row(line: Str) -> Bool {
-  line.cut_text("//").0.trim_end().words().list() is [first, ..]
-    and first is not "shot" | "conversation" | "face"
+spec fn is_row(line: Str) -> Bool { has_row_words(line.cut_text("//").0.trim_end()) }
+
+spec fn has_row_words(content: Str) -> Bool {
+  content.words().list() is [first, ..] and first is not "shot" | "conversation" | "face"
 }
 
 // `line_number` is none if the mistake isn't on any one line.
@@ -90,11 +91,18 @@ pub fn parse(text: Str) -> Scene {
   claim if succeeds { has_one_floor_plan(text.trim_prefix("\u{feff}").lines()) }
   claim terminates
 
-  var scene = Scene {}
-  for index, line in text.trim_prefix("\u{feff}").lines() {
-    scene.add_line(without_comment(line)) catch e {
+  var scene = Scene {}, has_floor_ended = false
+  lines = text.trim_prefix("\u{feff}").lines()
+  for index, line in lines {
+    invariant scene.room.rows.is_empty() != any above in 0..index { is_row(lines[above]) }
+    invariant has_floor_ended == has_blank_below_row(lines[..index])
+    invariant has_one_floor_plan(lines[..index])
+
+    scene.add_line(without_comment(line), has_floor_ended) catch e {
       fail InvalidScene { line_number: index + 1, message: e.message }
     }
+
+    if line.trim().is_empty() and not scene.room.rows.is_empty() { has_floor_ended = true }
   }
 
   if scene.missing_part() is some(message) { fail InvalidScene { line_number: none, message } }
@@ -127,10 +135,18 @@ fn Scene.missing_part(self) -> Text? {
   none
 }
 
-fn Scene.add_line(edit self, line: Str) {
+fn Scene.add_line(edit self, line: Str, has_floor_ended: Bool) {
   claim if succeeds and (old self).is_cast_from_floor() { @is_cast_from_floor() }
   claim if succeeds and (old @room).is_as_drawn() { @room.is_as_drawn() }
   claim if succeeds and (old self).has_distinct_names() { @has_distinct_names() }
+  claim if succeeds {
+    if has_row_words(line) {
+      not has_floor_ended and @room.rows == old @room.rows + [line]
+    } else {
+      @room.rows == old @room.rows
+    }
+  }
+
   claim if line.words().list() is ["shot", _, ratio, ..] and lens.is_focal_length(ratio) { fails }
 
   // Turning an actor can't end a conversation, move its line or change a shot that's above.
@@ -154,6 +170,11 @@ fn Scene.add_line(edit self, line: Str) {
     ["face", ..] => @turn_actor(words[1..])
     _ if @sequences.is_empty() and @facings.is_empty() and may_be_row(words) => {
       @room.add_row(line) catch e { fail InvalidLine { message: e.message() } }
+
+      // This comes second, so that a mistake in the row itself is the one that's reported.
+      if has_floor_ended {
+        fail InvalidLine { message: "a blank line above this row ended the floor plan" }
+      }
     }
     else => fail InvalidLine { message: "expected 'shot', 'conversation' or 'face'" }
   }

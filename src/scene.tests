@@ -37,13 +37,19 @@ fn mistake(text: Str) -> Text {
 
 test "however a line ends, it's refused or no part of the scene is lost" (seed: u64) {
   var rng = random.new(seed)
-  plain = random_scene(edit rng).written()
+  given = random_scene(edit rng)
+  plain = given.written()
   lines = plain.lines()
   number = 1 + rng.below(lines.size - 1)
   (above, below) = (lines[..number].join("\n"), lines[number..].join("\n"))
   for comment in ["", "//", " // shot café 1 A", "\t//\t..* // door "] {
     for ending in ["\n", "\r\n", "\r\r\n", "\n\n", "\n\u{c}\n"] {
-      expect parse("{above}{comment}{ending}{below}") == parse(plain)
+      text = "{above}{comment}{ending}{below}"
+      if ending.count("\n") == 2 and number < given.rows.size {
+        expect mistake(text) == "{number + 2}: a blank line above this row ended the floor plan"
+      } else {
+        expect parse(text) == parse(plain)
+      }
     }
 
     // These are all of Unicode's other line breaks.
