@@ -124,6 +124,11 @@ fn what_to_give_up(
     lines += "\n  {shot.name} without its {demand}: {count.with_noun("position", "positions")}"
   }
 
+  crosses = shot_map(given, found, side).lines()[1..].sum(row => row.count("x"))
+  if crosses > 0 {
+    lines += "\n  {shot.name} across the line: {crosses.with_noun("position", "positions")}"
+  }
+
   lines
 }
 
