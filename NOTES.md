@@ -24,6 +24,8 @@
 11. `--degrees` changes no position, side, spot or exit code, nor which shots I take from which spot.
 12. A conversation never undoes a `face` line that has had no shot below it.
 13. A floor plan never has rows from both sides of a blank line.
+14. A count across the line is exactly the points that only the line rules out, and none of them is
+    offered.
 
 ## Other rules
 
@@ -47,7 +49,6 @@
 - Each conversation's side is picked by itself, even where two have the same speakers.
 - The program picks the side that allows more of a conversation's shots, then the one that needs
   fewer spots after any are dropped, then the one with more positions, and then the left.
-- A shot that only works from across the line is reported as having no position.
 - The point that serves the most shots is the first spot, and so on for the shots that are left. Of
   the points that serve equally many, it's the one whose tightest shot has the most room to pan. A
   spot may serve shots from several conversations.

@@ -55,6 +55,9 @@ the floor plan, so another room needs a scene of its own. This is examples/kitch
   keeps one until turned again, even into later conversations. Turning a speaker doesn't end the
   conversation, or change its line or what its left and right mean.
 
+Indentation means nothing on these lines, and only the next conversation ends one. So a shot that's
+below a conversation is in it, even after a blank line and unindented.
+
 To turn a speaker, put the `face` line below the conversation's. A conversation is refused if a
 speaker's latest `face` line has no shot below it yet, and doesn't point exactly toward the other.
 
@@ -113,6 +116,12 @@ is for `shot tight 36:50 B:front size 1-1.5`, added to the kitchen:
     No position for: tight
       tight without its views: 1 position
       tight without its size: 20 positions
+
+If its map has any `x`, their number comes next. Those are the points that only the line rules out,
+and none is offered for it. This is for the kitchen with `left` added to its conversation:
+
+    No position for: master
+      master across the line: 11 positions
 
 For the aims from any other free point, or the reason that there are none, use `--at`:
 

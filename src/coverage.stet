@@ -46,27 +46,52 @@ pub spec fn Coverage.is_exact(self, room: Floor, half: Half?) -> Bool {
   }
 }
 
+spec fn positions(room: Floor, shot: Shot) -> [Point] {
+  room.free.filter(point => is_position(room, shot, point))
+}
+
+// How many free points only the line rules out.
+pub spec fn positions_across(room: Floor, shot: Shot, half: Half?) -> Int {
+  kept = half else return 0
+  positions(room, shot).filter(point => not kept.holds(point)).size
+}
+
+// No point is listed twice as across the line, so the list's size is their number.
+pub spec fn Coverage.is_counted(self, room: Floor, half: Half?) -> Bool {
+  @across_the_line.size == positions_across(room, @shot, half)
+}
+
+// It has one setup for each position, in the floor's order.
+pub spec fn Coverage.lists_each_position(self, room: Floor) -> Bool {
+  @setups.map(setup => setup.camera) == positions(room, @shot)
+}
+
 // Tries each shot from each free point.
 pub fn survey(location: Location, wanted: [Shot]) -> List<Coverage> {
   proved require every shot in wanted { shot.is_cast_from(location.room) }
   claim are_sound(location.room, wanted, result)
   claim every found in result { found.is_exact(location.room, none) }
+  claim every found in result {
+    found.lists_each_position(location.room) and found.is_counted(location.room, none)
+  }
 
-  wanted.map(shot => Coverage { shot, setups: usable_setups(shot, location.views) })
+  wanted.map(shot => Coverage { shot, setups: usable_setups(shot, location) })
 }
 
-fn usable_setups(shot: Shot, views: [View]) -> List<Setup> {
-  claim every setup in result {
-    any view in views { is_sound(view.room, shot, setup) }
+fn usable_setups(shot: Shot, location: Location) -> List<Setup> {
+  proved require shot.is_cast_from(location.room)
+  claim every setup in result { is_sound(location.room, shot, setup) }
+  claim result.map(setup => setup.camera) == positions(location.room, shot)
+
+  var setups = List<Setup>()
+  for index, view in location.views {
+    invariant setups.map(setup => setup.camera)
+      == location.room.free[..index].filter(point => is_position(location.room, shot, point))
+
+    if shot.seek(view) is :usable(setup) { setups.push(setup) }
   }
 
-  claim every view in views {
-    if shot.is_cast_from(view.room) and is_position(view.room, shot, view.camera) {
-      any setup in result { setup.camera == view.camera }
-    }
-  }
-
-  views.filter_map(view => if shot.seek(view) is :usable(setup) { setup } else { none })
+  setups
 }
 
 pub fn Coverage.kept_to(self, half: Half) -> Coverage {
@@ -80,6 +105,15 @@ pub fn Coverage.kept_to(self, half: Half) -> Coverage {
     if @is_exact(room, none) { result.is_exact(room, half) }
   }
 
+  claim every room: Floor {
+    if @lists_each_position(room) { result.is_counted(room, half) }
+  }
+
+  proof filter_same(
+    @setups.map(setup => setup.camera),
+    camera => not half.has(camera),
+    point => not half.holds(point),
+  )
   Coverage {
     shot: @shot,
     setups: @setups.filter(setup => half.has(setup.camera)),

@@ -397,6 +397,7 @@ test "README.md shows the example as it is, and reports as they're printed" with
       run_command("-", input).stdout,
       run_command("-", input: "{input}shot tight 36:50 B:front size 1-1.5").stdout,
       "$ tmp/camera-spots examples/kitchen.scene --at 3,7\n{run_command("- --at 3,7", input).stdout}",
+      run_command("-", input: input.replace("breakfast A B", "breakfast A B left")).stdout,
       run_command("- --degrees", input).stdout,
       run_command("- --degrees --at 2,4", input: "{kitchen}\nshot ann 36:35 A").stdout
         + run_command("- --degrees --at 3,7", input: "{kitchen}\nshot ben 36:200 B").stdout

@@ -95,7 +95,13 @@ fn spot_list(number: Int, spot: Spot, planned: Plan, unit: AimUnit) -> Text {
 fn shortfall(impossible: [Text], choices: [Concession]) -> Text {
   var text = "No position for: {impossible.join(", ")}"
   for choice in choices {
-    text += "\n  {choice.shot.name} without its {choice.left_out}: {positions(choice.position_count)}"
+    condition = match choice.left_out {
+      :views => "without its views"
+      :size => "without its size"
+      :line => "across the line"
+    }
+
+    text += "\n  {choice.shot.name} {condition}: {positions(choice.position_count)}"
   }
 
   text
