@@ -38,6 +38,7 @@ pub spec fn Floor.is_as_drawn(self) -> Bool {
 
 spec fn Floor.lists_as(self, point: Point, symbol: Char?) -> Bool {
   @free.has(point) == (symbol == '.')
+    and @free.count(other => other == point) <= 1  // Otherwise it would be counted twice.
     and @walls.has(point) == (symbol == '#')
     and @stands.has(point) == (symbol == '*')
     and every letter: Char {

@@ -88,3 +88,14 @@ No position for: close, far, back
   back without its views: 99,899 positions
   back without its size: 0 positions
 END
+
+# The picture is 3 squares wide at 300 from the speakers, so rows 302 to 30,000 would all work.
+awk 'BEGIN {
+  print "A.B"
+  for (row = 2; row <= 30000; row++) print "..."
+  print "conversation talk A B left\nshot both 1:100 A B"
+}' > shaft
+code=0
+"$PROGRAM" shaft > report || code=$?
+test "$code" = 1
+test "$(tail -n 1 report)" = '  both across the line: 89,097 positions'
