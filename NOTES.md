@@ -2,10 +2,7 @@
 
 ## Open questions
 
-- What should `--degrees` print where the nearest whole degree would crop an actor or show a stand?
-  That degree breaks rule 1 or 2, so it isn't printed. For now, the aim is the next nearest whole
-  degree if that works, and otherwise stays in squares. In the kitchen, `shot ben 36:200 B` from 3,7
-  would round to 67°, but its pan is 66.5° to 66.8°. Would a bearing with decimals be more use there?
+None.
 
 ## Rules that must always hold
 

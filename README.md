@@ -168,16 +168,20 @@ frame unless a wall hides it. These are proved of the plan for any scene:
 - No spot is needless: each has a shot that can be taken from no other listed spot.
 - Each shot is at the first of the listed spots from which it can be taken.
 - Each count of the positions that a shot would have without its views or its size is exact, for the
-  side that the plan uses. That each shot with no position gets the counts it should is only tested.
+  side that the plan uses. Each count across the line is exactly the points that only the line rules
+  out. That each shot with no position gets the counts it should is only tested.
 
 These are proved of the steps before and after the plan:
 
 - In a scene that's accepted, the free points, walls, stands and marks are just those in the rows
   that were read. Each actor and speaker has a mark there. No two shots share a name, and no two
   conversations do. That both ways of typing an accent make one name is only tested.
+- In a scene that's accepted, no blank line has a row above it and another below it.
 - A `shot` line whose ratio is a lone number above 4 is refused. Reading the number, the message, and
   that this ends the command with no plan are only tested.
 - A `face` line changes no conversation or shot that's been read, and begins no new one.
+- No conversation undoes a `face` line that has no shot below it. Reading which way the line points,
+  and that a conversation that undoes none is accepted, are only tested.
 - For a given lens, point and mark, the picture's width is right to the nearest tenth, with halves
   rounded up.
 - With `--degrees`, each whole degree is checked against the pan before it's offered, and one that
@@ -203,8 +207,10 @@ For those, the command is run on random scenes, and what it prints is compared w
 ray caster. That also tests what the proofs take a ray, a square and a frame to be. The scenes have
 floors of up to 16 by 13, up to three conversations with and without a given side, and shots outside
 them, with and without `face` lines, views and sizes. Each is run with and without `--degrees`.
-Comments, line endings, decimal ratios and sizes, keywords with capitals and the dropping of spots
-have random tests of their own. Other mistakes in a scene, and large floors, have fixed cases.
+Comments, blank lines, line endings, `face` lines above conversations, decimal ratios and sizes,
+keywords with capitals and the dropping of spots have random tests of their own. Other mistakes in a
+scene, and large floors, have fixed cases. The example's shots are tried in random rooms, and the
+sample reports above are compared with what's printed.
 
 Reading a scene, planning it and putting the plan into words are proved to finish, but they could
 finish by stopping with an internal error. For example, it's checked on every run, and not proved,

@@ -1,5 +1,8 @@
 # Reviews
 
+The owner has settled all the questions below. The first review's question 4 and the second's three
+led to changes, in the ticket in 80a92e4. The rest stay as they are.
+
 ## 2027-01-08, at 9910fce
 
 **No bug found.**
