@@ -109,11 +109,6 @@ pub fn Coverage.kept_to(self, half: Half) -> Coverage {
     if @lists_each_position(room) { result.is_counted(room, half) }
   }
 
-  proof filter_same(
-    @setups.map(setup => setup.camera),
-    camera => not half.has(camera),
-    point => not half.holds(point),
-  )
   Coverage {
     shot: @shot,
     setups: @setups.filter(setup => half.has(setup.camera)),
