@@ -180,8 +180,8 @@ These are proved of the steps before and after the plan:
 - A `shot` line whose ratio is a lone number above 4 is refused. Reading the number, the message, and
   that this ends the command with no plan are only tested.
 - A `face` line changes no conversation or shot that's been read, and begins no new one.
-- No conversation undoes a `face` line that has no shot below it. Reading which way the line points,
-  and that a conversation that undoes none is accepted, are only tested.
+- No conversation undoes an actor's latest `face` line until there's a shot below it. Reading which
+  way the line points, and that a conversation that undoes none is accepted, are only tested.
 - For a given lens, point and mark, the picture's width is right to the nearest tenth, with halves
   rounded up.
 - With `--degrees`, each whole degree is checked against the pan before it's offered, and one that

@@ -19,7 +19,7 @@ pub data Scene {
   room: Floor = Floor {},
   sequences: List<Sequence> = [],
   facings: Map<Char, Facing> = Map(),  // by the actor's letter, as of the last line that was read
-  // from the face lines that have no shot below them yet
+  // These are from the face lines that have no shot below them yet.
   unshot_facings: Map<Char, Facing> = Map(),
 }
 
