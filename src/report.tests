@@ -117,7 +117,8 @@ test "the maps and setups that are printed agree with the ray caster" (seed: u64
   printed = whole(given.room, plan.make(given), :squares)
   expect not printed.contains(if printed.contains("A's left") { "  right  " } else { "  left  " })
 
-  lines = printed.lines()
+  // The counts at the report's end begin with a shot's name too, but they aren't setups.
+  lines = printed.cut_text("\n\nNo position for: ").0.lines()
   for model in models {
     prefix = "  {model.actors} "
     expect lines.count(line => line.starts_with(prefix))
