@@ -1,36 +1,9 @@
 // These tests run the real main on a simulated machine.
 import random
-import server/scenarios { CommandResult, run_command, write_file }
+import server/scenarios { CommandResult, run_command }
+import ./command/harness { example, hallway, kitchen, refusal, with_tool }
 import ./random_scenes { random_directed_scene, random_scene }
 import ./report_model
-
-const hallway = """
-  .....*
-  .A.B.#
-  ......
-
-  shot wide 4:1 A B
-  conversation talk A B
-  shot ann 1:1 A
-  shot ben 1:1 B
-  shot both 1:2 A B
-  """
-
-const kitchen = """
-  ##############
-  #*...........#
-  #............#
-  #...A.==.B...#
-  #.....==.....#
-  #............#
-  #*..........*#
-  #............#
-  #####..#######
-  """
-
-fn with_tool(commands: fn()) {
-  scenarios.run(main, autostart: false, files: [("hallway", hallway)], commands)
-}
 
 test "the report maps each shot, groups them, and names the one that can't be taken"
     with scenarios {
@@ -81,14 +54,6 @@ test "the report maps each shot, groups them, and names the one that can't be ta
     """
   with_tool(() => {
     expect run_command("hallway") == CommandResult { exit_code: 1, stdout: "{expected}\n" }
-  })
-}
-
-test "a scene may come from standard input, and exits with 0 if every shot works" with scenarios {
-  with_tool(() => {
-    ran = run_command("-", input: "A.B\nconversation talk A B\nshot ann 2:1 A")
-    expect ran.exit_code == 0
-    expect ran.stdout.ends_with("Spot 1 at 2,1\n  ann  neutral  aim 1 west (no room to pan)\n")
   })
 }
 
@@ -289,8 +254,6 @@ test "both speakers' faces are shot at the size that's asked for" with scenarios
   })
 }
 
-const example: [u8] = embed "../examples/kitchen.scene"
-
 test "the example keeps its master on the same side as its singles" with scenarios {
   expected = """
     o usable   n neutral and usable   : neutral but not usable   x across the line
@@ -358,7 +321,7 @@ test "the example keeps its master on the same side as its singles" with scenari
       ann  neutral  aim 21 west, 1 south (pan 266.2° to 269.3°), 1.7 squares wide
     """
   with_tool(() => {
-    expect run_command("-", input: example.utf8_lossy())
+    expect run_command("-", input: example)
       == CommandResult { exit_code: 0, stdout: "{expected}\n" }
   })
 }
@@ -366,7 +329,7 @@ test "the example keeps its master on the same side as its singles" with scenari
 test "the example's shots, copied into any room, are all taken from one side" (seed: u64) {
   var rng = random.new(seed)
   room = random_scene(edit rng)
-  script = example.utf8_lossy().lines().filter(line => not kitchen.lines().has(line)).join("\n")
+  script = example.lines().filter(line => not kitchen.lines().has(line)).join("\n")
   talk = random_scenes.Conversation { name: "any", first: 'A', second: 'B', side: none }
   sides = plan.make(scene.parse("{room.rows.join("\n")}\n{script}")).sections
     .flat_map(section => section.coverages.flat_map(found => found.setups))
@@ -390,7 +353,7 @@ fn samples(heading: Str) -> List<Text> {
 }
 
 test "README.md shows the example as it is, and reports as they're printed" with scenarios {
-  input = example.utf8_lossy()
+  input = example
   expect samples("Writing a scene").join("\n\n") == input.trim_end()
   with_tool(() => {
     printed = [
@@ -793,139 +756,6 @@ test "a count across the line comes last of its shot's, and only if its map has 
     """
   with_tool(() => {
     expect run_command("-", input) == CommandResult { exit_code: 1, stdout: "{expected}\n" }
-  })
-}
-
-fn refusal(message: Str) -> CommandResult {
-  CommandResult { exit_code: 2, stderr: "camera-spots: {message}\n" }
-}
-
-test "a scene that can't be read is refused" with scenarios {
-  with_tool(() => {
-    write_file("binary", [0xff])
-    expect run_command("binary") == refusal("the scene isn't UTF-8")
-    expect run_command("x") == refusal("\"x\": no such file or folder")
-    expect run_command("-", input: "A.\nshot ben 1 B")
-      == refusal("line 2: there's no actor 'B' on the floor plan")
-  })
-}
-
-test "a focal length alone is refused, and isn't taken for a ratio" with scenarios {
-  advice =
-    "alone is too wide for a ratio: give the sensor's width and the focal length, as in 36:50"
-  with_tool(() => {
-    expect run_command("-", input: "{kitchen}\nshot ann 50 A\n")
-      == refusal("line 10: '50' {advice}")
-    expect run_command("-", input: ".......\n..A.B..\n.......\nshot wide 4.01 A\n")
-      == refusal("line 4: '4.01' {advice}")
-  })
-}
-
-test "a lone number up to 4 is a ratio, and so is 50:1" with scenarios {
-  input = ".......\n..A.B..\n.......\nshot wide 4 A\nshot normal 0.72 A\nshot odd 50:1 A\n"
-  expected = """
-    From 3,3
-      wide    -  aim 1 north (pan 341.6° to 18.4°)
-      normal  -  no: the lens is too narrow
-      odd     -  aim 1 north (pan 317.3° to 42.7°)
-    """
-  with_tool(() => {
-    expect run_command("- --at 3,3", input)
-      == CommandResult { exit_code: 0, stdout: "{expected}\n" }
-  })
-}
-
-test "a shot with a capital, straight after the floor, isn't taken for a row" with scenarios {
-  with_tool(() => {
-    expect run_command("-", input: "{kitchen}\nShot ann 36:50 A\n")
-      == refusal("line 10: expected 'shot', 'conversation' or 'face'")
-  })
-}
-
-test "an actor can't face their own mark" with scenarios {
-  with_tool(() => {
-    expect run_command("-", input: ".......\n.A.B...\n.......\nface A 2,2\nshot ann 36:50 A\n")
-      == refusal("line 4: A can't face their own mark")
-  })
-}
-
-test "a view needs a facing from a line above it" with scenarios {
-  input = ".......\n.A.B.C.\n.......\nconversation talk A B\nshot cat 36:50 C:front\nface C west\n"
-  with_tool(() => {
-    expect run_command("-", input)
-      == refusal("line 5: C has no facing: put a face line above this shot")
-  })
-}
-
-test "a conversation can't undo a face line that no shot has used" with scenarios {
-  advice = "face line: put that line below the conversation's"
-  both_speakers = """
-    .......
-    .A.B.C.
-    .......
-    conversation one A C
-    shot cat 36:50 C
-    face A south
-    face B north
-    face C north
-
-    // later
-    conversation two B A
-    shot ben 36:50 B
-    """
-  with_tool(() => {
-    input = "{kitchen}\nface A north\nconversation one A B\nshot ann 36:85 A:front\n"
-    expect run_command("-", input) == refusal("line 11: this would undo A's {advice}")
-    expect run_command("-", input: both_speakers)
-      == refusal("line 11: this would undo B's {advice}")
-  })
-}
-
-test "a face line may go above a conversation if it agrees, was used or is for someone else"
-    with scenarios {
-  room =
-    "\n// one room\n\n.........\n.A..B..C.\n  // the rug\n.........\n.........\n.........\n \n\n"
-  script = """
-    face A north
-    face A east
-    face B 1,2
-    face C south
-    conversation one A B right
-    shot ann 36:50 A:front
-    shot cat 36:50 C:front
-    face A south
-    shot ben 36:50 B
-
-    conversation two A B right
-    shot again 36:50 A:front
-    """
-  expected = """
-    From 6,5
-      ann    right  aim 3 west, 2 north (pan 295.3° to 318.8°)
-      cat    right  aim 2 east, 3 north (pan 25.3° to 42.9°)
-      ben    right  aim 1 west, 3 north (pan 332.1° to 348.8°)
-      again  right  aim 3 west, 2 north (pan 295.3° to 318.8°)
-    """
-  with_tool(() => {
-    expect run_command("- --at 6,5", input: room + script)
-      == CommandResult { exit_code: 0, stdout: "{expected}\n" }
-  })
-}
-
-test "two floor plans aren't joined into one" with scenarios {
-  message = "a blank line above this row ended the floor plan"
-  two_rooms = "A....\n.....\n\n// upstairs\n.....\n.....\n.....\nshot a 36:135 A\n"
-  with_tool(() => {
-    expect run_command("-", input: two_rooms) == refusal("line 5: {message}")
-    expect run_command("-", input: "A....\r\n \t\r\n.....\r\nshot a 36:50 A\r\n")
-      == refusal("line 3: {message}")
-  })
-}
-
-test "a row of the floor isn't lost in the comment above it" with scenarios {
-  with_tool(() => {
-    expect run_command("- --at 1,1", input: "...A // door\r..=*\nshot ann 2 A\n")
-      == refusal("line 1: a line has to end with LF or CR LF")
   })
 }
 
