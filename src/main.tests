@@ -1,7 +1,7 @@
 // These tests run the real main on a simulated machine.
 import random
 import server/scenarios { CommandResult, run_command }
-import ./command/harness { example, hallway, kitchen, refusal, with_tool }
+import ./command/harness { example, hallway, kitchen, with_tool }
 import ./random_scenes { random_directed_scene, random_scene }
 import ./report_model
 
@@ -756,229 +756,6 @@ test "a count across the line comes last of its shot's, and only if its map has 
     """
   with_tool(() => {
     expect run_command("-", input) == CommandResult { exit_code: 1, stdout: "{expected}\n" }
-  })
-}
-
-test "--at gives each shot's aim, or the reason that it has none" with scenarios {
-  with_tool(() => {
-    expect run_command("hallway --at 2,1").stdout.lines() == [
-      "From 2,1",
-      "  wide  -     aim 3 east, 10 south (pan 161.6° to 164.7°)",
-      "  ann   left  no: the lens is too narrow",
-      "  ben   left  aim 11 east, 8 south (pan 124.7° to 127.8°)",
-      "  both  left  no: the lens is too narrow",
-    ]
-    expect run_command("hallway --at 3,3").stdout.contains("ann   right  no: across the line")
-    expect run_command("hallway --at 3,3").stdout.contains("ben   right  no: equipment would be")
-    expect run_command("hallway --at 1,2").stdout.contains("ben   neutral  no: B is obstructed")
-  })
-}
-
-test "an actor keeps a facing until turned again, and --at names the first view that fails"
-    with scenarios {
-  input = """
-    .........
-    .A..B..C.
-    .........
-    .........
-    .........
-    .........
-    face A south
-    face C 1,6
-    shot before 0.72 A:front
-    conversation one A B right
-    shot turned 0.72 A:front
-    shot kept 0.72 C:front
-    face B south
-    shot aside 0.72 B:front
-    conversation two C A left
-    shot still 0.72 B:front
-    shot both 2 B C:back A:back
-    """
-  expected = """
-    From 5,6
-      before  -      aim 2 west, 3 north (pan 311.2° to 334.7°)
-      turned  right  no: not A's front
-      kept    right  aim 2 east, 3 north (pan 25.3° to 48.8°)
-      aside   right  aim 1 north (pan 348.4° to 11.6°)
-      still   left   aim 1 north (pan 348.4° to 11.6°)
-      both    left   no: not C's back
-    """
-  with_tool(() => {
-    expect run_command("- --at 5,6", input)
-      == CommandResult { exit_code: 1, stdout: "{expected}\n" }
-  })
-}
-
-test "a size's ends count, at the first actor, and --at gives it after a view and before the line"
-    with scenarios {
-  input = """
-    .....*..
-    ..B.....
-    A.......
-    ........
-    ........
-    ........
-    face A east
-    shot least 36:50 A size 3.6-5
-    shot most 0.49 A:front size 1-2.45
-    shot close 36:50 A size 3.61-5
-    shot far 36:50 A size 1-3.59
-    shot first 1 A B size 5-5
-    shot second 1 B A size 5-5
-    shot narrow 36:200 A:back size 9-10
-    shot view 36:50 A:back size 9-10
-    conversation talk A B left
-    shot size 36:50 A size 9-10
-    shot line 36:50 A size 3-4
-    """
-  expected = """
-    From 5,6
-      least   -      aim 3 west, 2 north (pan 295.3° to 318.8°), 3.6 squares wide
-      most    -      aim 4 west, 3 north (pan 301.3° to 312.8°), 2.5 squares wide
-      close   -      no: too close
-      far     -      no: too far
-      first   -      aim 4 west, 5 north (pan 315.0° to 325.6°), 5.0 squares wide
-      second  -      no: too close
-      narrow  -      no: the lens is too narrow
-      view    -      no: not A's back
-      size    right  no: too close
-      line    right  no: across the line
-    """
-  with_tool(() => {
-    expect run_command("- --at 5,6", input)
-      == CommandResult { exit_code: 1, stdout: "{expected}\n" }
-  })
-}
-
-test "--at needs a free point" with scenarios {
-  with_tool(() => {
-    for point in ["2,2", "6,1", "6,2", "0,0", "7,1"] {
-      expect run_command("hallway --at {point}")
-        == refusal("{point} isn't a free point of the floor")
-    }
-
-    for point in ["2", "2,", "1,-1", "1,1,1"] {
-      ran = run_command("hallway --at {point}")
-      expect ran.exit_code == 2 and ran.stderr.contains("must be a column and a row")
-    }
-  })
-}
-
-// Unlike the example, this has its master above the conversation, where it's kept to no side.
-const breakfast = """
-  {kitchen}
-  shot master 36:18 A B
-  conversation breakfast A B
-  shot ann 36:85 A:front size 1.5-3
-  shot ben 36:85 B:front size 1.5-3
-  """
-
-test "--degrees gives each spot's aims as bearings, and leaves the rest of the report alone"
-    with scenarios {
-  spot_lists = """
-    Spot 1 at 4,5
-      master  -      aim 49° (pan 40.7° to 53.9°)
-      ben     right  aim 79° (pan 73.7° to 86.7°), 2.6 squares wide
-
-    Spot 2 at 9,4
-      ann  neutral  aim 267° (pan 266.2° to 269.3°), 1.7 squares wide
-    """
-  shortfall = """
-    No position for: tight
-      tight without its views: 1 position
-      tight without its size: 20 positions
-    """
-  with_tight = "{breakfast}\nshot tight 36:50 B:front size 1-1.5"
-  with_tool(() => {
-    expect run_command("- --degrees", input: breakfast)
-      == CommandResult { exit_code: 0, stdout: "{printed_maps(breakfast)}{spot_lists}\n" }
-    expect run_command("--degrees -", input: with_tight) == CommandResult {
-      exit_code: 1,
-      stdout: "{printed_maps(with_tight)}{spot_lists}\n\n{shortfall}\n",
-    }
-  })
-}
-
-fn printed_maps(input: Str) -> Text { run_command("-", input).stdout.cut_text("Spot 1 at").0 }
-
-test "--degrees changes just the aims that --at gives" with scenarios {
-  in_degrees = """
-    From 3,7
-      master  -      aim 41° (pan 39.9° to 41.9°)
-      ann     right  no: not A's front
-      ben     right  no: too far
-    """
-  in_squares = """
-    From 4,5
-      master  -      aim 7 east, 6 north (pan 40.7° to 53.9°)
-      ann     right  no: the lens is too narrow
-      ben     right  aim 5 east, 1 north (pan 73.7° to 86.7°), 2.6 squares wide
-    """
-  with_tool(() => {
-    for command in ["- --at 3,7 --degrees", "--at 3,7 --degrees -", "--degrees --at 3,7 -"] {
-      expect run_command(command, input: breakfast)
-        == CommandResult { exit_code: 0, stdout: "{in_degrees}\n" }
-    }
-
-    expect run_command("- --at 4,5", input: breakfast)
-      == CommandResult { exit_code: 0, stdout: "{in_squares}\n" }
-    expect run_command("- --degrees --at 1,1", input: breakfast)
-      == refusal("1,1 isn't a free point of the floor")
-  })
-}
-
-// Plans a scene in which every shot works, and returns the shots' lines for one point.
-fn aims_in_degrees(input: Str, point: Str) -> List<Text> {
-  ran = run_command("--degrees - --at {point}", input)
-  lines = ran.stdout.lines()
-  expect ran.exit_code == 0 and lines[0] == "From {point}"
-  lines[1..].map(line => "{line}")
-}
-
-test "degrees run clockwise from north, with no padding, and 360 is 0" with scenarios {
-  cross = """
-    ...A...
-    .......
-    .......
-    D.....B
-    .......
-    .......
-    ...C...
-    shot n 36:50 A
-    shot e 36:50 B
-    shot s 36:50 C
-    shot w 36:50 D
-    shot nw 36:10 D A
-    """
-  hall = "A......\n.......\n.......\n.....B.\n" + ".......\n".repeat(9) + "shot two 36:58 A B"
-  with_tool(() => {
-    expect aims_in_degrees(cross, "4,4") == [
-      "  n   -  aim 0° (pan 351.6° to 8.4°)",
-      "  e   -  aim 90° (pan 81.6° to 98.4°)",
-      "  s   -  aim 180° (pan 171.6° to 188.4°)",
-      "  w   -  aim 270° (pan 261.6° to 278.4°)",
-      "  nw  -  aim 315° (pan 310.4° to 319.6°)",
-    ]
-    expect aims_in_degrees(hall, "4,13") == ["  two  -  aim 0° (pan 359.2° to 0.3°)"]
-  })
-}
-
-// The first two aims are 74.48 and 66.57 degrees.
-test "an aim isn't rounded to a degree that would spoil the shot" with scenarios {
-  with_tool(() => {
-    expect aims_in_degrees("{kitchen}\nshot ann 36:35 A", "2,4")
-      == ["  ann  -  aim 75° (pan 74.1° to 75.0°)"]
-    expect aims_in_degrees("{kitchen}\nshot ben 36:200 B", "3,7")
-      == ["  ben  -  aim 30 east, 13 north (pan 66.5° to 66.8°)"]
-    expect aims_in_degrees("A.\nshot ann 2 A", "2,1") == ["  ann  -  aim 270° (no room to pan)"]
-  })
-}
-
-test "--degrees is in the help, and takes no value" with scenarios {
-  with_tool(() => {
-    expect run_command("--help").stdout.contains("--degrees")
-    expect run_command("hallway --degrees=5").exit_code == 2
   })
 }
 

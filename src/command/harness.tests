@@ -28,6 +28,10 @@ pub fn with_tool(commands: fn()) {
   scenarios.run(main.main, autostart: false, files: [("hallway", hallway)], commands)
 }
 
+pub fn printed(exit_code: u8, text: Str) -> CommandResult {
+  CommandResult { exit_code, stdout: "{text}\n" }
+}
+
 pub fn refusal(message: Str) -> CommandResult {
   CommandResult { exit_code: 2, stderr: "camera-spots: {message}\n" }
 }

@@ -1,6 +1,6 @@
 // Which scenes the command accepts, and how it refuses the others.
-import server/scenarios { CommandResult, run_command, write_file }
-import ./harness { kitchen, refusal, with_tool }
+import server/scenarios { run_command, write_file }
+import ./harness { kitchen, printed, refusal, with_tool }
 
 test "a scene may come from standard input, and exits with 0 if every shot works" with scenarios {
   with_tool(() => {
@@ -40,8 +40,7 @@ test "a lone number up to 4 is a ratio, and so is 50:1" with scenarios {
       odd     -  aim 1 north (pan 317.3° to 42.7°)
     """
   with_tool(() => {
-    expect run_command("- --at 3,3", input)
-      == CommandResult { exit_code: 0, stdout: "{expected}\n" }
+    expect run_command("- --at 3,3", input) == printed(0, expected)
   })
 }
 
@@ -134,7 +133,6 @@ test "a face line may go above a conversation if it agrees, was used or is for s
       again  right  aim 3 west, 2 north (pan 295.3° to 318.8°)
     """
   with_tool(() => {
-    expect run_command("- --at 6,5", input: room + script)
-      == CommandResult { exit_code: 0, stdout: "{expected}\n" }
+    expect run_command("- --at 6,5", input: room + script) == printed(0, expected)
   })
 }
