@@ -32,6 +32,15 @@ pub fn printed(exit_code: u8, text: Str) -> CommandResult {
   CommandResult { exit_code, stdout: "{text}\n" }
 }
 
+const legend = """
+  o usable   n neutral and usable   : neutral but not usable   x across the line
+  # wall     = furniture            * equipment                North is up.
+  """
+
+pub fn whole_report(exit_code: u8, below_legend: Str) -> CommandResult {
+  printed(exit_code, "{legend}\n\n{below_legend}")
+}
+
 pub fn refusal(message: Str) -> CommandResult {
   CommandResult { exit_code: 2, stderr: "camera-spots: {message}\n" }
 }
