@@ -89,6 +89,8 @@ test "wherever blank lines and comments go, only a blank line between two rows m
 
 test "a row's own mistake is reported before a blank line above it" {
   expect mistake("A.B\n\n..") == "3: this row should have 3 squares, like the first"
+  expect mistake("A.B\n...\n\n....\nshot a 1 A\n")
+    == "4: this row should have 3 squares, like the first"
   expect mistake("A.B\n\n ..") == "3: ' ' isn't a square: use . # = * or a capital letter"
   expect mistake("A.B\n\n.A.") == "3: actor A has a mark already"
   expect mistake("A.B\n\n{each("shot a 1 A", "face A B")}\n...")
@@ -99,6 +101,9 @@ test "a scene that lacks a part is refused" {
   expect mistake("") == "the scene has no floor plan"
   expect mistake("A.B") == "the scene has no shots"
   expect mistake("A.B\nshot a 1 A\nconversation c A B") == "conversation c has no shots below it"
+  expect mistake(
+    "A.B\n...\nconversation early A B\nface A south\nshot a 2 A\nconversation late B A\nface B south\n"
+  ) == "conversation late has no shots below it"
 }
 
 test "a mistake in the floor plan is reported with its line" {
@@ -185,6 +190,8 @@ test "a conversation can't get a second side by having its accent typed another 
 test "a shot's name can't be used again by having its accent typed another way" {
   expect mistake("A.B\nshot zoe\u{308} 1 A\nshot zo\u{eb} 1 B")
     == "3: there's already a shot named zo\u{eb}"
+  expect mistake("A.B\n...\nshot zoe\u{308} 1 A\nshot zo\u{eb} 1 B\n")
+    == "4: there's already a shot named zo\u{eb}"
 }
 
 const small_floor = "#..B\n.A..\nC=.*"

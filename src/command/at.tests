@@ -105,3 +105,31 @@ test "--at needs a free point" with scenarios {
     }
   })
 }
+
+test "--at names the first actor in the shot who is obstructed" with scenarios {
+  input = """
+    E.C..*.
+    .......
+    .#.....
+    ..D....
+    .......
+    .......
+    ......A
+    shot hidden 36:18 D C E
+    shot other 36:18 E C
+    shot long 36:600 D
+    shot lamp 36:12 D A
+    shot dan 36:50 D
+    """
+  expected = """
+    From 3,7
+      hidden  -  no: C is obstructed
+      other   -  no: E is obstructed
+      long    -  no: the lens is too narrow
+      lamp    -  no: equipment would be in view
+      dan     -  aim 1 west, 11 north (pan 351.6° to 1.2°)
+    """
+  with_tool(() => {
+    expect run_command("- --at 3,7", input) == printed(1, expected)
+  })
+}

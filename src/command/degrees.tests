@@ -102,6 +102,10 @@ test "an aim isn't rounded to a degree that would spoil the shot" with scenarios
       == ["  ann  -  aim 75° (pan 74.1° to 75.0°)"]
     expect aims_in_degrees("{kitchen}\nshot ben 36:200 B", "3,7")
       == ["  ben  -  aim 30 east, 13 north (pan 66.5° to 66.8°)"]
+    expect aims_in_degrees("{kitchen}\nshot ben 36:200 B\nshot loose 36:135 B", "3,7") == [
+      "  ben    -  aim 30 east, 13 north (pan 66.5° to 66.8°)",
+      "  loose  -  aim 67° (pan 64.0° to 69.2°)",
+    ]
     expect aims_in_degrees("A.\nshot ann 2 A", "2,1") == ["  ann  -  aim 270° (no room to pan)"]
   })
 }

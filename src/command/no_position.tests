@@ -9,6 +9,22 @@ test "a floor with nowhere to stand has no spots" with scenarios {
   })
 }
 
+test "with nowhere to stand, giving up a view or the size gains nothing" with scenarios {
+  input = "#=#\n=A*\n#=#\nface A north\nshot ann 36:18 A:front size 1-3\n"
+  expected = """
+    Shot ann (A:front): 0 positions
+        1 2 3
+      1 # = #
+      2 = A *
+      3 # = #
+
+    No position for: ann
+      ann without its views: 0 positions
+      ann without its size: 0 positions
+    """
+  with_tool(() => { expect run_command("-", input) == whole_report(1, expected) })
+}
+
 test "a shot with no position is told what it would have without its views or its size"
     with scenarios {
   input = """

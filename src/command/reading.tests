@@ -1,12 +1,65 @@
 // Which scenes the command accepts, and how it refuses the others.
 import server/scenarios { run_command, write_file }
-import ./harness { kitchen, printed, refusal, with_tool }
+import ./harness { kitchen, printed, refusal, whole_report, with_tool }
 
 test "a scene may come from standard input, and exits with 0 if every shot works" with scenarios {
   with_tool(() => {
     ran = run_command("-", input: "A.B\nconversation talk A B\nshot ann 2:1 A")
     expect ran.exit_code == 0
     expect ran.stdout.ends_with("Spot 1 at 2,1\n  ann  neutral  aim 1 west (no room to pan)\n")
+  })
+}
+
+test "a file may have a byte-order mark, CR LF, tabs and comments" with scenarios {
+  lines: List<Str> = [
+    "\u{feff}// The hall",
+    "*#...... // a lamp behind the door",
+    "##..A...",
+    "// the bench",
+    "....=...",
+    "......B.",
+    "........",
+    "",
+    "conversation talk A B",
+    "\tshot  two 36:24 A B // the master",
+    "\tshot ann 36:50 A:front",
+  ]
+  expected = """
+    Conversation talk: keep to A's right, as A faces B
+
+    Shot two (A B): 10 positions
+        1 2 3 4 5 6 7 8
+      1 * # . : . . . x
+      2 # # o . A . . .
+      3 . o o . = : . .
+      4 o o o . . . B .
+      5 o o o o . . . :
+
+    Shot ann (A:front): 4 positions
+        1 2 3 4 5 6 7 8
+      1 * # . : . . . .
+      2 # # . . A . x x
+      3 . . . . = : x x
+      4 . . . . o o B .
+      5 . . . . o o . :
+
+    Camera spots
+        1 2 3 4 5 6 7 8
+      1 * # . . . . . .
+      2 # # . . A . . .
+      3 . . . . = . . .
+      4 . . . . . . B .
+      5 1 . . . 2 . . .
+
+    Spot 1 at 1,5
+      two  right  aim 2 east, 1 north (pan 48.8° to 81.8°)
+
+    Spot 2 at 5,5
+      ann  right  aim 1 north (pan 351.6° to 8.4°)
+    """
+  with_tool(() => {
+    write_file("scenes/hall.scene", lines.join("\r\n"))
+    expect run_command("scenes/hall.scene") == whole_report(0, expected)
   })
 }
 
