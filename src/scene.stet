@@ -15,13 +15,7 @@ pub data Conversation { name: Text, line: Axis, side: Side? }
 // The shots of one conversation, or those that belong to none.
 pub data Sequence { conversation: Conversation?, shots: List<Shot> = [] }
 
-pub data Scene {
-  room: Floor = Floor {},
-  sequences: List<Sequence> = [],
-  facings: Map<Char, Facing> = Map(),  // by the actor's letter, as of the last line that was read
-  // These are from the face lines that have no shot below them yet.
-  unshot_facings: Map<Char, Facing> = Map(),
-}
+pub data Scene { room: Floor = Floor {}, sequences: List<Sequence> = [] }
 
 // Each actor and speaker is on the floor plan, at the mark that the plan gives them.
 pub spec fn Scene.is_cast_from_floor(self) -> Bool {
@@ -45,8 +39,23 @@ pub spec fn Scene.has_distinct_names(self) -> Bool {
   }
 }
 
+// How far the reading has got. A row may only come in the first stage.
+type Stage =
+  | floor_plan
+  | after_blank_line  // A blank line has ended the floor plan, and no more has been read.
+  | script            // A shot, a conversation or a face line has been read.
+
+// The scene so far, and what its lines mean for those below them.
+data Reader {
+  scene: Scene = Scene {},
+  stage: Stage = :floor_plan,
+  facings: Map<Char, Facing> = Map(),  // by the actor's letter, as of the last line that was read
+  // These are from the face lines that have no shot below them yet.
+  unshot_facings: Map<Char, Facing> = Map(),
+}
+
 // Each actor whose latest face line has no shot below it still faces the way that it says.
-spec fn Scene.obeys_face_lines(self) -> Bool {
+spec fn Reader.obeys_face_lines(self) -> Bool {
   every letter: Char {
     if @unshot_facings.get(letter) is some(asked) {
       @facings.get(letter) is some(way) and rays.is_same_way(asked.ray(), way.ray())
@@ -68,11 +77,13 @@ spec fn has_blank_below_row(lines: [Str]) -> Bool {
 }
 
 // In a scene that's accepted, any line with words but no keyword is a row.
-spec fn is_row(line: Str) -> Bool { has_row_words(line.cut_text("//").0.trim_end()) }
-
-spec fn has_row_words(content: Str) -> Bool {
-  content.words().list() is [first, ..] and first is not "shot" | "conversation" | "face"
+spec fn is_row(line: Str) -> Bool {
+  words_in(line) is [first, ..] and first is not "shot" | "conversation" | "face"
 }
+
+spec fn words_in(line: Str) -> [Str] { content_of(line).words().list() }
+
+spec fn content_of(line: Str) -> Str { line.cut_text("//").0.trim_end() }
 
 // `line_number` is none if the mistake isn't on any one line.
 pub data InvalidScene { line_number: Int?, message: Text }
@@ -87,26 +98,33 @@ pub fn parse(text: Str) -> Scene {
   claim if succeeds { result.is_cast_from_floor() }
   claim if succeeds { result.room.is_as_drawn() }
   claim if succeeds { result.has_distinct_names() }
-  claim if succeeds { result.obeys_face_lines() }
   claim if succeeds { has_one_floor_plan(text.trim_prefix("\u{feff}").lines()) }
   claim terminates
 
-  var scene = Scene {}, has_floor_ended = false
-  lines = text.trim_prefix("\u{feff}").lines()
+  given = read_lines(text.trim_prefix("\u{feff}").lines()).scene
+  if missing_part(given) is some(message) { fail InvalidScene { line_number: none, message } }
+  given
+}
+
+fn read_lines(lines: [Str]) -> Reader {
+  claim if succeeds { result.scene.is_cast_from_floor() }
+  claim if succeeds { result.scene.room.is_as_drawn() }
+  claim if succeeds { result.scene.has_distinct_names() }
+  claim if succeeds { result.obeys_face_lines() }
+  claim if succeeds { has_one_floor_plan(lines) }
+
+  var reading = Reader {}
   for index, line in lines {
-    invariant scene.room.rows.is_empty() != any above in 0..index { is_row(lines[above]) }
-    invariant has_floor_ended == has_blank_below_row(lines[..index])
+    invariant reading.scene.room.rows.is_empty() != any above in 0..index { is_row(lines[above]) }
+    invariant if has_blank_below_row(lines[..index]) { reading.stage != :floor_plan }
     invariant has_one_floor_plan(lines[..index])
 
-    scene.add_line(without_comment(line), has_floor_ended) catch e {
+    reading.add_line(line) catch e {
       fail InvalidScene { line_number: index + 1, message: e.message }
     }
-
-    if line.trim().is_empty() and not scene.room.rows.is_empty() { has_floor_ended = true }
   }
 
-  if scene.missing_part() is some(message) { fail InvalidScene { line_number: none, message } }
-  scene
+  reading
 }
 
 fn without_comment(line: Str) -> Str {
@@ -123,10 +141,10 @@ fn is_line_break(character: Char) -> Bool {
   character is '\n'..='\r' | '\u{85}' | '\u{2028}' | '\u{2029}'
 }
 
-fn Scene.missing_part(self) -> Text? {
-  if @room.rows.is_empty() { return "the scene has no floor plan" }
-  if @sequences.is_empty() { return "the scene has no shots" }
-  for sequence in @sequences {
+fn missing_part(given: Scene) -> Text? {
+  if given.room.rows.is_empty() { return "the scene has no floor plan" }
+  if given.sequences.is_empty() { return "the scene has no shots" }
+  for sequence in given.sequences {
     if sequence.shots.is_empty() and sequence.conversation is some(conversation) {
       return "conversation {conversation.name} has no shots below it"
     }
@@ -135,66 +153,83 @@ fn Scene.missing_part(self) -> Text? {
   none
 }
 
-fn Scene.add_line(edit self, line: Str, has_floor_ended: Bool) {
-  claim if succeeds and (old self).is_cast_from_floor() { @is_cast_from_floor() }
-  claim if succeeds and (old @room).is_as_drawn() { @room.is_as_drawn() }
-  claim if succeeds and (old self).has_distinct_names() { @has_distinct_names() }
+fn Reader.add_line(edit self, line: Str) {
+  claim if succeeds and (old @scene).is_cast_from_floor() { @scene.is_cast_from_floor() }
+  claim if succeeds and (old @scene.room).is_as_drawn() { @scene.room.is_as_drawn() }
+  claim if succeeds and (old @scene).has_distinct_names() { @scene.has_distinct_names() }
   claim if succeeds {
-    if has_row_words(line) {
-      not has_floor_ended and @room.rows == old @room.rows + [line]
+    if is_row(line) {
+      old @stage == :floor_plan and @scene.room.rows == old @scene.room.rows + [content_of(line)]
     } else {
-      @room.rows == old @room.rows
+      @scene.room.rows == old @scene.room.rows
     }
   }
 
-  claim if line.words().list() is ["shot", _, ratio, ..] and lens.is_focal_length(ratio) { fails }
+  // A blank line below a row ends the floor plan, and nothing begins it again.
+  claim if succeeds and @stage == :floor_plan {
+    old @stage == :floor_plan and (@scene.room.rows.is_empty() or not line.trim().is_empty())
+  }
+
+  claim if words_in(line) is ["shot", _, ratio, ..] and lens.is_focal_length(ratio) { fails }
 
   // Turning an actor can't end a conversation, move its line or change a shot that's above.
-  claim if line.words().list() is ["face", ..] { @sequences == old @sequences }
+  claim if words_in(line) is ["face", ..] { @scene.sequences == old @scene.sequences }
 
   // A face line is obeyed until there's a shot below it, or another face line for its actor.
   claim if succeeds and (old self).obeys_face_lines() { @obeys_face_lines() }
   claim every letter: Char {
-    match line.words().list() {
+    match words_in(line) {
       ["shot", ..] => true
       ["face", typed, ..] if typed == "{letter}" => fails or @unshot_facings.has(letter)
       else => @unshot_facings.get(letter) == (old @unshot_facings).get(letter)
     }
   }
 
-  words = line.words().list()
+  content = without_comment(line)
+  words = content.words().list()
   match words {
-    [] => {}
+    [] if line.trim().is_empty() => @add_blank_line()
+    [] => {}  // It has only a comment.
     ["shot", ..] => @add_shot(words[1..])
     ["conversation", ..] => @add_conversation(words[1..])
-    ["face", ..] => @turn_actor(words[1..])
-    _ if @sequences.is_empty() and @facings.is_empty() and may_be_row(words) => {
-      @room.add_row(line) catch e { fail InvalidLine { message: e.message() } }
-
-      // This comes second, so that a mistake in the row itself is the one that's reported.
-      if has_floor_ended {
-        fail InvalidLine { message: "a blank line above this row ended the floor plan" }
-      }
+    ["face", ..] => @add_face_line(words[1..])
+    _ if @stage == :script or has_mistyped_keyword(words) => fail InvalidLine {
+      message: "expected 'shot', 'conversation' or 'face'",
     }
-    else => fail InvalidLine { message: "expected 'shot', 'conversation' or 'face'" }
+    else => @add_row(content)
   }
 }
 
 // "Shot ann 36:50 A" is a mistyped shot, but "SHOT" is a row of four actors.
-fn may_be_row(words: [Str]) -> Bool {
-  if words.size > 1 and words[0].lower_ascii() is "shot" | "conversation" | "face" { return false }
-  words[0][0] is not 'a'..='z'
+fn has_mistyped_keyword(words: [Str]) -> Bool {
+  if words.size > 1 and words[0].lower_ascii() is "shot" | "conversation" | "face" { return true }
+
+  // No square is a small letter, so "shoot ann 36:50 A" wasn't meant as a row either.
+  words[0][0] is 'a'..='z'
+}
+
+fn Reader.add_blank_line(edit self) {
+  if @stage == :floor_plan and not @scene.room.rows.is_empty() { @stage = :after_blank_line }
+}
+
+fn Reader.add_row(edit self, drawn: Str) {
+  @scene.room.add_row(drawn) catch e { fail InvalidLine { message: e.message() } }
+
+  // This comes second, so that a mistake in the row itself is the one that's reported.
+  if @stage == :after_blank_line {
+    fail InvalidLine { message: "a blank line above this row ended the floor plan" }
+  }
 }
 
 const shot_usage = "expected shot NAME RATIO ACTOR..."
 
-fn Scene.add_shot(edit self, words: [Str]) {
-  claim if succeeds and (old self).is_cast_from_floor() { @is_cast_from_floor() }
-  claim if succeeds and (old self).has_distinct_names() { @has_distinct_names() }
+fn Reader.add_shot(edit self, words: [Str]) {
+  claim if succeeds and (old @scene).is_cast_from_floor() { @scene.is_cast_from_floor() }
+  claim if succeeds and (old @scene).has_distinct_names() { @scene.has_distinct_names() }
 
   [typed_name, ratio, _, ..] = words else fail InvalidLine { message: shot_usage }
   name = read_name(typed_name)
-  if @sequences.any(sequence => sequence.shots.any(shot => shot.name == name)) {
+  if @scene.sequences.any(sequence => sequence.shots.any(shot => shot.name == name)) {
     fail InvalidLine { message: "there's already a shot named {name}" }
   }
 
@@ -215,9 +250,17 @@ fn Scene.add_shot(edit self, words: [Str]) {
     if view_name is some(typed) { views.push(@read_view(actor, typed)) }
   }
 
-  if @sequences.is_empty() { @sequences.push(Sequence { conversation: none }) }
-  @sequences[@sequences.size - 1].shots.push(Shot { name, lens: optics, actors, views, size })
+  if @scene.sequences.is_empty() { @scene.sequences.push(Sequence { conversation: none }) }
+  @scene.sequences[@scene.sequences.size - 1].shots.push(Shot {
+    name,
+    lens: optics,
+    actors,
+    views,
+    size,
+  })
+
   @unshot_facings.clear()
+  @stage = :script
 }
 
 // Returns the words before `size LEAST-MOST`, or all of them if there's no size.
@@ -232,7 +275,7 @@ fn split_off_size(words: [Str]) -> ([Str], SizeRange?) {
   (words[..start], size)
 }
 
-fn Scene.read_view(self, actor: Actor, typed: Str) -> ActorView {
+fn Reader.read_view(self, actor: Actor, typed: Str) -> ActorView {
   aspect = Aspect.from_name(typed)
     else fail InvalidLine { message: "'{typed}' isn't a view: use front, profile or back" }
   way = @facings.get(actor.letter) else fail InvalidLine {
@@ -242,9 +285,9 @@ fn Scene.read_view(self, actor: Actor, typed: Str) -> ActorView {
   ActorView { actor, facing: way, aspect }
 }
 
-fn Scene.add_conversation(edit self, words: [Str]) {
-  claim if succeeds and (old self).is_cast_from_floor() { @is_cast_from_floor() }
-  claim if succeeds and (old self).has_distinct_names() { @has_distinct_names() }
+fn Reader.add_conversation(edit self, words: [Str]) {
+  claim if succeeds and (old @scene).is_cast_from_floor() { @scene.is_cast_from_floor() }
+  claim if succeeds and (old @scene).has_distinct_names() { @scene.has_distinct_names() }
 
   side: Side? = match words {
     [_, _, _] => none
@@ -255,7 +298,7 @@ fn Scene.add_conversation(edit self, words: [Str]) {
 
   // Two halves of one conversation could otherwise be given different sides.
   name = read_name(words[0])
-  if @sequences.any(sequence => sequence.conversation is some(other) and other.name == name) {
+  if @scene.sequences.any(sequence => sequence.conversation is some(other) and other.name == name) {
     fail InvalidLine { message: "there's already a conversation named {name}" }
   }
 
@@ -264,12 +307,16 @@ fn Scene.add_conversation(edit self, words: [Str]) {
     fail InvalidLine { message: "the two speakers must be different" }
   }
 
-  @sequences.push(Sequence { conversation: Conversation { name, line: Axis { from, to }, side } })
+  @scene.sequences.push(Sequence {
+    conversation: Conversation { name, line: Axis { from, to }, side },
+  })
+
   @turn_speaker(from.letter, from.mark.toward(to.mark))
   @turn_speaker(to.letter, to.mark.toward(from.mark))
+  @stage = :script
 }
 
-fn Scene.turn_speaker(edit self, letter: Char, way: Facing) {
+fn Reader.turn_speaker(edit self, letter: Char, way: Facing) {
   if @unshot_facings.get(letter) is some(asked) and not angles.is_same_way(asked, way) {
     fail InvalidLine {
       message: "this would undo {letter}'s face line: put that line below the conversation's",
@@ -279,15 +326,16 @@ fn Scene.turn_speaker(edit self, letter: Char, way: Facing) {
   @facings[letter] = way
 }
 
-fn Scene.turn_actor(edit self, words: [Str]) {
+fn Reader.add_face_line(edit self, words: [Str]) {
   [letter, target] = words else fail InvalidLine { message: "expected face ACTOR TARGET" }
   actor = @actor(letter)
   way = @read_facing(actor, target)
   @facings[actor.letter] = way
   @unshot_facings[actor.letter] = way
+  @stage = :script
 }
 
-fn Scene.read_facing(self, actor: Actor, target: Str) -> Facing {
+fn Reader.read_facing(self, actor: Actor, target: Str) -> Facing {
   if Direction.from_name(target) is some(direction) { return direction.facing }
 
   square = if target.bytes is ['A'..='Z'] {
@@ -298,7 +346,7 @@ fn Scene.read_facing(self, actor: Actor, target: Str) -> Facing {
     }
   }
 
-  if not @room.has_square(square) {
+  if not @scene.room.has_square(square) {
     fail InvalidLine { message: "{square} is outside the floor plan" }
   }
 
@@ -309,8 +357,8 @@ fn Scene.read_facing(self, actor: Actor, target: Str) -> Facing {
   actor.mark.toward(square)
 }
 
-fn Scene.actor(self, letter: Str) -> Actor {
-  @room.actors.first_where(actor => "{actor.letter}" == letter)
+fn Reader.actor(self, letter: Str) -> Actor {
+  @scene.room.actors.first_where(actor => "{actor.letter}" == letter)
     else fail InvalidLine { message: "there's no actor '{letter}' on the floor plan" }
 }
 

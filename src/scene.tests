@@ -198,8 +198,8 @@ const small_floor = "#..B\n.A..\nC=.*"
 
 // The squares east and north toward which an actor faces, after these lines.
 fn facing_after(lines: Str, letter: Char) -> (Int, Int)? {
-  given = parse("{small_floor}\n{lines}\nshot last 1 A")
-  given.facings.get(letter).map(way => (way.east, way.north))
+  reading = read_lines("{small_floor}\n{lines}\nshot last 1 A".lines())
+  reading.facings.get(letter).map(way => (way.east, way.north))
 }
 
 test "an actor can face a direction, another actor or any other square" {
