@@ -7,8 +7,9 @@ import io
 import system
 import ./floor { Point }
 import ./plan
+import ./reader { InvalidScene }
 import ./report { AimUnit }
-import ./scene { InvalidScene, Scene }
+import ./scene { Scene }
 
 // Maps where the camera can stand for each shot of a scene, and groups the shots that share a spot.
 data Options {
@@ -23,7 +24,7 @@ fn read_scene(file: cli.FileOrDash) -> Scene {
   contents = io.reader_or_stdin(file.path()).read_all()
   text = contents.utf8()
     else fail InvalidScene { line_number: none, message: "the scene isn't UTF-8" }
-  scene.parse(text)
+  reader.parse(text)
 }
 
 fn refuse(message: Str) -> u8 {

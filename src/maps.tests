@@ -1,10 +1,10 @@
 import ./helpers { at, floor_of }
 import ./plan
-import ./scene
+import ./reader
 
 // From column 5, B covers some or all of A.
 test "a conversation's map marks both sides and the line" {
-  given = scene.parse(".....\n.A.B.\n.....\nconversation c A B right\nshot a 2:1 A")
+  given = reader.parse(".....\n.A.B.\n.....\nconversation c A B right\nshot a 2:1 A")
   section = plan.make(given).sections[0]
   expect of_positions(given.room, section.coverages[0], section.staging?.half.line) == """
         1 2 3 4 5

@@ -1,8 +1,9 @@
 import ./helpers { at }
+import ./reader
 
 const singles = "shot a 2:1 A\nshot b 2:1 B"
 
-fn planned(rows: [Str], script: Str) -> Plan { make(scene.parse("{rows.join("\n")}\n{script}")) }
+fn planned(rows: [Str], script: Str) -> Plan { make(reader.parse("{rows.join("\n")}\n{script}")) }
 
 fn Plan.sides(self) -> List<Side> {
   @sections.filter_map(section => section.staging.map(staging => staging.half.side))

@@ -1,7 +1,7 @@
 import random
 import ./helpers { at, random_ratio, random_rows }
 import ./ray_caster { Panorama }
-import ./scene
+import ./reader
 
 test "an aim is printed in its lowest terms" {
   expect direction(Vector { east: 400, north: -600 }) == "2 east, 3 south"
@@ -113,7 +113,7 @@ test "the maps and setups that are printed agree with the ray caster" (seed: u64
     models.push(Model { rows, actors, half_lens: ray_caster.half_angle(width, distance) })
   }
 
-  given = scene.parse(text)
+  given = reader.parse(text)
   printed = whole(given.room, plan.make(given), :squares)
   expect not printed.contains(if printed.contains("A's left") { "  right  " } else { "  left  " })
 

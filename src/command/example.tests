@@ -3,7 +3,7 @@ import random
 import server/scenarios { run_command }
 import ../plan
 import ../random_scenes { random_scene }
-import ../scene
+import ../reader
 import ./harness { example, kitchen, whole_report, with_tool }
 
 const example_maps = """
@@ -125,7 +125,7 @@ test "the example's shots, copied into any room, are all taken from one side" (s
   room = random_scene(edit rng)
   script = example.lines().filter(line => not kitchen.lines().has(line)).join("\n")
   talk = random_scenes.Conversation { name: "any", first: 'A', second: 'B', side: none }
-  sides = plan.make(scene.parse("{room.rows.join("\n")}\n{script}")).sections
+  sides = plan.make(reader.parse("{room.rows.join("\n")}\n{script}")).sections
     .flat_map(section => section.coverages.flat_map(found => found.setups))
     .map(setup => {
       room.side(talk, random_scenes.Square { column: setup.camera.column, row: setup.camera.row })

@@ -3,9 +3,9 @@ import random
 import server/scenarios { CommandResult, run_command }
 import ../plan
 import ../random_scenes { random_directed_scene, random_scene }
+import ../reader
 import ../report
 import ../report_model
-import ../scene
 import ./harness { hallway, with_tool }
 
 fn check_against_model(given: random_scenes.Scene, edit rng: random.Rng) {
@@ -53,6 +53,6 @@ test "a damaged scene is refused or planned, and never panics" (position: u16, n
   var input = copy each(hallway, close_ups).bytes
   index = Int(position) % input.size
   if new_byte is some(byte) { input[index] = byte } else { input.truncate(index) }
-  given = scene.parse(input.utf8_lossy()) catch _ { return }
+  given = reader.parse(input.utf8_lossy()) catch _ { return }
   expect report.whole(given.room, plan.make(given), :squares).contains("Shot ")
 }
