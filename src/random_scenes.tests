@@ -1,6 +1,5 @@
 // Whole scenes for the tests, in types that share nothing with the program's.
 import random
-import ./helpers { random_ratio }
 
 // `facing` is in degrees, clockwise from north.
 pub data View { name: Text, facing: F64 }
@@ -20,11 +19,15 @@ pub data Conversation { name: Text, first: Char, second: Char, side: Text? }
 pub data Sequence { conversation: Conversation?, shots: List<Shot> }
 pub data Scene { rows: List<Text>, sequences: List<Sequence> }
 
-const cast = "ABCZ"
+// A roomy floor's columns and rows may have numbers of two digits.
+pub table FloorKind | cast: Str | widths: (Int, Int) | heights: (Int, Int) | squares_per_wall: Int {
+  cramped           | "ABC"     | (3, 8)             | (3, 7)              | 5
+  roomy             | "ABCZ"    | (4, 16)            | (3, 13)             | 10
+}
 
 // Up to three conversations, and often some shots before them that belong to none.
 pub fn random_scene(edit rng: random.Rng) -> Scene {
-  rows = random_floor(edit rng)
+  rows = random_floor(edit rng, :roomy)
   conversation_count = rng.below(4)
   var sequences = List<Sequence>()
   if conversation_count == 0 or rng.below(2) == 0 {
@@ -47,17 +50,27 @@ pub fn random_scene(edit rng: random.Rng) -> Scene {
   Scene { rows, sequences }
 }
 
-// Up to 16 by 13 squares, so that a column's or a row's number may have two digits.
-fn random_floor(edit rng: random.Rng) -> List<Text> {
-  (width, height) = (4 + rng.below(13), 3 + rng.below(11))
-  area = width * height
-  things = cast
+pub fn random_floor(edit rng: random.Rng, kind: FloorKind) -> List<Text> {
+  width = random_within(edit rng, kind.widths)
+  area = width * random_within(edit rng, kind.heights)
+  things = kind.cast
     + "=".repeat(rng.below(3))
     + "*".repeat(rng.below(area / 30 + 3))
-    + "#".repeat(rng.below(area / 10 + 1))
+    + "#".repeat(rng.below(area / kind.squares_per_wall + 1))
   var squares = things.pad_end(area, '.').into_bytes()
   rng.shuffle(edit squares)
   squares.chunks(width).map(row => row.utf8_lossy())
+}
+
+fn random_within(edit rng: random.Rng, range: (Int, Int)) -> Int {
+  (least, most) = range
+  least + rng.below(most - least + 1)
+}
+
+// A width and a distance, from a long lens to one that sees nearly half a turn.
+pub fn random_ratio(edit rng: random.Rng) -> (Int, Int) {
+  ratios = [(1, 3), (2, 5), (2, 3), (36, 50), (1, 1), (3, 2), (2, 1), (4, 1), (7, 1), (50, 1)]
+  ratios[rng.below(ratios.size)]
 }
 
 fn random_shots(edit rng: random.Rng, prefix: Str) -> List<Shot> {
@@ -73,7 +86,7 @@ fn random_shots(edit rng: random.Rng, prefix: Str) -> List<Shot> {
 }
 
 fn random_actors(edit rng: random.Rng, count: Size) -> Text {
-  var letters = copy cast.bytes
+  var letters = copy FloorKind.roomy.cast.bytes
   rng.shuffle(edit letters)
   letters[..count].utf8_lossy()
 }

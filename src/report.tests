@@ -1,5 +1,6 @@
 import random
-import ./helpers { at, random_ratio, random_rows }
+import ./helpers { at }
+import ./random_scenes { random_floor, random_ratio }
 import ./ray_caster { Panorama }
 import ./reader
 
@@ -105,7 +106,7 @@ fn number_before(compass_point: Str, words: [Str]) -> F64 {
 
 test "the maps and setups that are printed agree with the ray caster" (seed: u64) {
   var rng = random.new(seed), models = List<Model>()
-  rows = random_rows(edit rng)
+  rows = random_floor(edit rng, :cramped)
   var text = "{rows.join("\n")}\nconversation talk A B"
   for actors in ["A", "B", "AB", "BC"] {
     (width, distance) = random_ratio(edit rng)

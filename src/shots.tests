@@ -1,5 +1,6 @@
 import random
-import ./helpers { at, floor_of, random_ratio, random_rows }
+import ./helpers { at, floor_of }
+import ./random_scenes { random_floor, random_ratio }
 import ./ray_caster { Panorama }
 
 // Seeks a shot of everyone on the floor.
@@ -49,7 +50,7 @@ test "an obstructed actor is named" {
 
 test "the aims that are found are just those that a ray caster accepts" (seed: u64) {
   var rng = random.new(seed)
-  rows = random_rows(edit rng)
+  rows = random_floor(edit rng, :cramped)
   (width, distance) = random_ratio(edit rng)
   letters = "ABC"[..1 + rng.below(3)]
   room = floor_of(rows.map(row => row[..]))
