@@ -50,6 +50,19 @@ pub fn random_scene(edit rng: random.Rng) -> Scene {
   Scene { rows, sequences }
 }
 
+// One conversation on a cramped floor, with a shot of each speaker, of both, and of B with C.
+pub fn random_cramped_scene(edit rng: random.Rng) -> Scene {
+  rows = random_floor(edit rng, :cramped)
+  var shots = List<Shot>()
+  for actors in ["A", "B", "AB", "BC"] {
+    (width, distance) = random_ratio(edit rng)
+    shots.push(Shot { name: actors, width, distance, actors })
+  }
+
+  conversation = Conversation { name: "talk", first: 'A', second: 'B', side: none }
+  Scene { rows, sequences: [Sequence { conversation, shots }] }
+}
+
 pub fn random_floor(edit rng: random.Rng, kind: FloorKind) -> List<Text> {
   width = random_within(edit rng, kind.widths)
   area = width * random_within(edit rng, kind.heights)

@@ -64,8 +64,7 @@ pub fn check_point(given: Scene, camera: Square, printed: Str, whole_report: Str
           some(_) if unmet_demand(given, shot, camera) is some(reason) => {
             expect remark == reason
           }
-          some(pan) if is_allowed(label, side) =>
-            check_setup(remark, pan, width_note(given, shot, camera))
+          some(_) if is_allowed(label, side) => check_setup(remark, given, shot, camera)
           some(_) => { expect remark == "no: across the line" }
         }
       }
@@ -283,8 +282,7 @@ fn check_spots(given: Scene, take waiting: List<Positions>, paragraphs: [Text]) 
     expect lines.size == 1 + served.size
     for index, found in served {
       remark = remark_in(lines[index + 1], found.shot, given.side(found.conversation, camera))
-      pan = found.pans.get(camera) else panic("the shot works from here")
-      check_setup(remark, pan, width_note(given, found.shot, camera))
+      check_setup(remark, given, found.shot, camera)
     }
 
     waiting.retain(found => not found.pans.has(camera))
@@ -309,17 +307,30 @@ fn remark_in(row: Str, shot: Shot, label: Str) -> Text {
 }
 
 // Checks a remark such as "aim 2 west, 1 south (pan 232.2° to 251.5°)".
-fn check_setup(remark: Str, pan: Pan, ending: Str) {
+fn check_setup(remark: Str, given: Scene, shot: Shot, camera: Square) {
+  panorama = Panorama(given.rows, camera.column, camera.row)
+  pan = panorama.pan(shot.actors, half_lens(shot)) else panic("the shot works from here")
   first = (10.0 * (pan.first - tolerance)).ceil()
   last = (10.0 * (pan.last + tolerance)).floor()
   range = if first < last { "pan {on_dial(first)} to {on_dial(last)}" } else { "no room to pan" }
   (aim, _) = remark.cut_text(" (")
-  expect remark == "{aim} ({range}){ending}"
+  expect remark == "{aim} ({range}){width_note(given, shot, camera)}"
 
   bearing = bearing_of(aim.strip_prefix("aim ") else panic("a setup has an aim"))
   off_center = ray_caster.degrees_apart(bearing, (pan.first + pan.last) / 2.0)
   expect off_center < pan.degrees() / 6.0 + tolerance
     or (pan.degrees() < 0.2 and ray_caster.degrees_apart(bearing, pan.first) < tolerance)
+
+  // Whatever the crew reads off the line has to give the shot.
+  for printed in [bearing] + pan_ends_in(remark) {
+    expect panorama.works(shot.actors, half_lens(shot), printed)
+  }
+}
+
+fn pan_ends_in(remark: Str) -> List<F64> {
+  remark.words()
+    .filter(word => word.contains("°"))
+    .map(word => word.cut_text("°").0.to_float() else panic("a pan's end is a number"))
 }
 
 fn on_dial(tenths: F64) -> Text {

@@ -2,7 +2,7 @@
 import random
 import server/scenarios { CommandResult, run_command }
 import ../plan
-import ../random_scenes { random_directed_scene, random_scene }
+import ../random_scenes { random_cramped_scene, random_directed_scene, random_scene }
 import ../reader
 import ../report
 import ../report_model
@@ -43,6 +43,12 @@ test "they also agree when actors turn, and shots ask for views and sizes" (seed
     with scenarios {
   var rng = random.new(seed)
   given = random_directed_scene(edit rng)
+  check_against_model(given, edit rng)
+}
+
+test "they also agree on cramped floors, where more is in the way" (seed: u64) with scenarios {
+  var rng = random.new(seed)
+  given = random_cramped_scene(edit rng)
   check_against_model(given, edit rng)
 }
 
