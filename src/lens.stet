@@ -1,19 +1,14 @@
 // A lens, and the frame that it sees when it's aimed.
 import ./angles { Arc, Vector }
+import ./hundredths { Hundredths }
 import ./rays { Ray }
 
-type WrittenTerm = Decimal(2)
-
-// One side of a lens's ratio, or one end of a size, in hundredths. The limit keeps the exact
-// geometry within an Int, for sight lines of up to 90 million squares.
-pub type Term = Int where 1 <= it <= 100_000
-
 // The picture is `width` across at `distance` from the camera.
-pub data Lens { width: Term, distance: Term }
+pub data Lens { width: Hundredths, distance: Hundredths }
 
 // A lone number above 4 is most likely in millimeters, and a plan for it as a ratio would be false.
 pub spec fn is_focal_length(text: Str) -> Bool {
-  not text.has(':') and WrittenTerm.read(text) is some(number) and number.units > 400
+  not text.has(':') and hundredths.Written.read(text) is some(number) and number.units > 400
 }
 
 pub table RatioError | complaint: Str {
@@ -21,20 +16,15 @@ pub table RatioError | complaint: Str {
   focal_length       | "alone is too wide for a ratio: give the sensor's width and the focal length, as in 36:50"
 }
 
-const widest_lone_term: Term = 400
+const widest_lone_number: Hundredths = 400
 
 // Reads a ratio such as "36:50" or "24.89:35". A lone number up to 4, such as "0.72", is a ratio
 // to 1.
 pub fn parse(text: Str) -> Lens {
   (before, after) = text.cut(':')
-  width = read_term(before) else fail RatioError.malformed
-  if after is none and width > widest_lone_term { fail RatioError.focal_length }
-  Lens { width, distance: read_term(after else "1") else fail RatioError.malformed }
-}
-
-pub fn read_term(text: Str) -> Term? {
-  number = try WrittenTerm.read(text)
-  Term.of(number.units)
+  width = hundredths.parse(before) else fail RatioError.malformed
+  if after is none and width > widest_lone_number { fail RatioError.focal_length }
+  Lens { width, distance: hundredths.parse(after else "1") else fail RatioError.malformed }
 }
 
 // Whether a ray is in the picture: it strays from the aim by less than half the picture's width.

@@ -1,3 +1,5 @@
+import ./hundredths { written }
+
 test "a ratio may have decimals, or be a lone number" {
   expect parse("36:50") == Lens { width: 3600, distance: 5000 }
   expect parse("24.89:35") == Lens { width: 2489, distance: 3500 }
@@ -5,9 +7,7 @@ test "a ratio may have decimals, or be a lone number" {
   expect parse("0.01:1000") == Lens { width: 1, distance: 100_000 }
 }
 
-fn written(hundredths: Term) -> Text { "{hundredths / 100}.{(hundredths % 100).zero_pad(2)}" }
-
-test "any ratio in range is read exactly" (width: Term, distance: Term) {
+test "any ratio in range is read exactly" (width: Hundredths, distance: Hundredths) {
   expect parse("{written(width)}:{written(distance)}") == Lens { width, distance }
   if width <= 400 {
     expect parse(written(width)) == Lens { width, distance: 100 }

@@ -1,10 +1,11 @@
 // How wide the picture is at an actor's mark. That's seldom a rational number, so this works with
 // its square, and whether a point has a shot's size never depends on rounding.
 import ./floor { Point }
-import ./lens { Lens, Term }
+import ./hundredths { Hundredths }
+import ./lens { Lens }
 
 // The widths that a shot allows, in hundredths of a square.
-pub data SizeRange { least: Term, most: Term } where least <= most
+pub data SizeRange { least: Hundredths, most: Hundredths } where least <= most
 
 pub table SizeError | complaint: Str {
   malformed         | "isn't a size such as 1.5-3, of numbers from 0.01 to 1000 with two decimals at most"
@@ -13,8 +14,8 @@ pub table SizeError | complaint: Str {
 
 pub fn parse_size(text: Str) -> SizeRange {
   (before, some(after)) = text.cut('-') else fail SizeError.malformed
-  least = lens.read_term(before) else fail SizeError.malformed
-  most = lens.read_term(after) else fail SizeError.malformed
+  least = hundredths.parse(before) else fail SizeError.malformed
+  most = hundredths.parse(after) else fail SizeError.malformed
   if least > most { fail SizeError.reversed }
   SizeRange { least, most }
 }
@@ -34,18 +35,18 @@ pub spec fn Picture.is_within(self, size: SizeRange) -> Bool {
   @excess_over(size.least, 100) >= 0 and @excess_over(size.most, 100) <= 0
 }
 
-pub fn Picture.is_narrower_than(self, hundredths: Term) -> Bool {
-  claim result == (@excess_over(hundredths, 100) < 0)
+pub fn Picture.is_narrower_than(self, limit: Hundredths) -> Bool {
+  claim result == (@excess_over(limit, 100) < 0)
 
   (numerator, denominator) = @width_squared()
-  100 * 100 * numerator < denominator * hundredths * hundredths
+  100 * 100 * numerator < denominator * limit * limit
 }
 
-pub fn Picture.is_wider_than(self, hundredths: Term) -> Bool {
-  claim result == (@excess_over(hundredths, 100) > 0)
+pub fn Picture.is_wider_than(self, limit: Hundredths) -> Bool {
+  claim result == (@excess_over(limit, 100) > 0)
 
   (numerator, denominator) = @width_squared()
-  100 * 100 * numerator > denominator * hundredths * hundredths
+  100 * 100 * numerator > denominator * limit * limit
 }
 
 // The width to the nearest tenth of a square, with halves rounded up.

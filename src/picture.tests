@@ -1,8 +1,10 @@
 import ./helpers { at }
+import ./hundredths { written }
 
-fn written(hundredths: Term) -> Text { "{hundredths / 100}.{(hundredths % 100).zero_pad(2)}" }
-
-test "any size in range is read exactly, unless it's backward" (least: Term, most: Term) {
+test "any size in range is read exactly, unless it's backward" (
+  least: Hundredths,
+  most: Hundredths,
+) {
   expect parse_size("{written(least)}-{written(least)}") == SizeRange { least, most: least }
   if least <= most {
     expect parse_size("{written(least)}-{written(most)}") == SizeRange { least, most }
@@ -18,18 +20,18 @@ test "a size that's malformed or out of range is refused" {
 }
 
 // This is five squares from its mark.
-fn picture_of(width: Term, distance: Term) -> Picture {
+fn picture_of(width: Hundredths, distance: Hundredths) -> Picture {
   Picture { lens: Lens { width, distance }, camera: at(4, 1), mark: at(1, 5) }
 }
 
-test "a width is compared exactly, and rounded with halves up" (hundredths: Term) {
-  shown = picture_of(hundredths, 500)
-  for limit in [-1, 0, 1].filter_map(step => Term.of(hundredths + step)) {
-    expect shown.is_narrower_than(limit) == (hundredths < limit)
-    expect shown.is_wider_than(limit) == (hundredths > limit)
+test "a width is compared exactly, and rounded with halves up" (width: Hundredths) {
+  shown = picture_of(width, 500)
+  for limit in [-1, 0, 1].filter_map(step => Hundredths.of(width + step)) {
+    expect shown.is_narrower_than(limit) == (width < limit)
+    expect shown.is_wider_than(limit) == (width > limit)
   }
 
-  expect shown.tenths() == (hundredths + 5) / 10
+  expect shown.tenths() == (width + 5) / 10
 }
 
 test "a width that's just under a half isn't rounded twice" {

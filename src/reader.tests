@@ -1,4 +1,5 @@
 import random
+import ./hundredths { Hundredths, written }
 import ./random_scenes { random_scene }
 import ./ray_caster
 
@@ -150,14 +151,12 @@ test "a mistake in a shot is reported with its line" {
   expect mistake("A.B\nshot a 1 A\nshot a 1 B") == "3: there's already a shot named a"
 }
 
-type Hundredths = Int where 1 <= it <= 100_000
-
 test "however a lone number is typed, it's a ratio only up to 4" (drawn: Hundredths) {
-  for hundredths in [drawn, 400, 401, 100_000] {
-    plain = "{hundredths / 100}.{(hundredths % 100).zero_pad(2)}"
-    for typed in [plain, plain.without_trailing_zeros(), "+0{plain}0", "{hundredths}e-2"] {
+  for number in [drawn, 400, 401, 100_000] {
+    plain = written(number)
+    for typed in [plain, plain.without_trailing_zeros(), "+0{plain}0", "{number}e-2"] {
       expect mistake("A.B\nshot a {typed}:1 A") == "accepted"
-      if hundredths <= 400 {
+      if number <= 400 {
         expect parse("A.B\nshot a {typed} A") == parse("A.B\nshot a {plain}:1 A")
       } else {
         expect mistake("A.B\nshot a {typed} A").starts_with("2: '{typed}' alone is too wide")
