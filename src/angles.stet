@@ -7,6 +7,8 @@ import ./rays { Ray, swing }
 // Only the ratio of the two parts matters when a Vector is used as a direction.
 pub data Vector { east: Int, north: Int }
 
+pub type Aim = Vector where it.east != 0 or it.north != 0
+
 pub spec fn Vector.ray(self) -> Ray { Ray { east: @east, north: @north } }
 
 // Positive if `to` is less than half a turn clockwise of `from`, negative if it's counterclockwise,
@@ -39,6 +41,19 @@ pub fn Vector.bearing(self) -> F64 { F64(@east).atan2(F64(@north)).to_degrees() 
 pub fn degrees_between(from: Vector, to: Vector) -> F64 {
   along = F64(from.east) * F64(to.east) + F64(from.north) * F64(to.north)
   F64(turn(from, to)).abs().atan2(along).to_degrees()
+}
+
+// The aim nearest a bearing, of those whose longer part is this many squares.
+pub fn nearest_aim(bearing: F64, squares: Int) -> Aim {
+  east = bearing.to_radians().sin()
+  north = bearing.to_radians().cos()
+  scale = F64(squares) / max(east.abs(), north.abs())
+  Vector { east: nearest_whole(east * scale), north: nearest_whole(north * scale) }
+}
+
+// This is for a number that's worked out from a bearing.
+pub fn nearest_whole(number: F64) -> Int {
+  number.round().to_int() else panic("a bearing is finite")
 }
 
 // The directions swept clockwise from `left` to `right`, which is less than half a turn.

@@ -1,5 +1,5 @@
 // A lens, and the frame that it sees when it's aimed.
-import ./angles { Arc, Vector }
+import ./angles { Aim, Arc, Vector }
 import ./hundredths { Hundredths }
 import ./rays { Ray }
 
@@ -55,8 +55,6 @@ spec fn rotated(ray: Ray, ahead: Int, aside: Int) -> Ray {
   opaque
   Ray { east: ahead * ray.east + aside * ray.north, north: ahead * ray.north - aside * ray.east }
 }
-
-pub type Aim = Vector where it.east != 0 or it.north != 0
 
 pub fn Lens.frame(self, aim: Aim) -> Arc {
   claim every ray: Ray { result.surrounds(ray) == @sees(aim.ray(), ray) }

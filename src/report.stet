@@ -156,6 +156,6 @@ fn pan_range(setup: Setup) -> Text {
 }
 
 fn compass(tenths: F64) -> Text {
-  on_dial = (tenths.to_int() else panic("a bearing is finite")).floor_mod(3600)
+  on_dial = angles.nearest_whole(tenths).floor_mod(3600)
   "{on_dial / 10}.{on_dial % 10}°"
 }

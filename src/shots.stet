@@ -1,10 +1,10 @@
 // Seeks the aim for one shot from one point.
 part proofs/shots
 
-import ./angles { Arc, Vector, degrees_between }
+import ./angles { Aim, Arc, Vector, degrees_between }
 import ./facing { ActorView }
 import ./floor { Actor, Floor, Point }
-import ./lens { Aim, Lens }
+import ./lens { Lens }
 import ./picture { Picture, SizeRange }
 import ./rays { Ray, swing }
 import ./sight { View }
@@ -183,21 +183,10 @@ fn Framing.central_aim(self, leftmost: Aim, rightmost: Aim) -> Aim {
   spread = degrees_between(leftmost, rightmost)
   middle = leftmost.bearing() + spread / 2.0
   for squares in 1..=longest_central_aim {
-    aim = nearest_aim(middle, squares)
+    aim = angles.nearest_aim(middle, squares)
     is_central = spread / 3.0 <= degrees_between(leftmost, aim) <= spread * 2.0 / 3.0
     if is_central and @allows(aim) { return aim }
   }
 
   leftmost
-}
-
-// The aim nearest a bearing, of those whose longer part is this many squares.
-pub fn nearest_aim(bearing: F64, squares: Int) -> Aim {
-  east = bearing.to_radians().sin()
-  north = bearing.to_radians().cos()
-  scale = F64(squares) / max(east.abs(), north.abs())
-  Vector {
-    east: (east * scale).round().to_int() else panic("a bearing is finite"),
-    north: (north * scale).round().to_int() else panic("a bearing is finite"),
-  }
 }

@@ -1,6 +1,6 @@
 // Chooses the whole degree to set on the tripod's head. Merely rounding an aim could take it out of
 // a narrow pan, and so crop an actor or show a stand.
-import ./angles { Arc, Vector, turn }
+import ./angles { Arc, Vector, nearest_aim, turn }
 import ./floor { Floor }
 import ./rays { Ray }
 import ./shots { Setup, Shot }
@@ -19,14 +19,12 @@ pub fn setting(setup: Setup) -> Degree? {
   }
 
   bearing = setup.aim.bearing()
-  nearest = bearing.round()
-  next_nearest = if nearest < bearing { nearest + 1.0 } else { nearest - 1.0 }
+  nearest = angles.nearest_whole(bearing)
+  next_nearest = if F64(nearest) < bearing { nearest + 1 } else { nearest - 1 }
   [nearest, next_nearest].map(on_scale).first_where(degree => heading(degree).is_in_pan(setup))
 }
 
-fn on_scale(whole_degrees: F64) -> Degree {
-  (whole_degrees.to_int() else panic("a bearing is finite")).floor_mod(360)
-}
+fn on_scale(whole_degrees: Int) -> Degree { whole_degrees.floor_mod(360) }
 
 // Where a whole degree points. Only the multiples of 45 have a rational slope, so each of the
 // others is known by a sliver around it.
@@ -45,10 +43,10 @@ const sliver_margin = 1e-12
 const sliver_length = 1_000_000_000_000_000
 
 fn heading(degree: Degree) -> Heading {
-  if degree % 45 == 0 { return :exactly(shots.nearest_aim(F64(degree), 1)) }
+  if degree % 45 == 0 { return :exactly(nearest_aim(F64(degree), 1)) }
   :inside(Arc {
-    left: shots.nearest_aim(F64(degree) - sliver_margin, sliver_length),
-    right: shots.nearest_aim(F64(degree) + sliver_margin, sliver_length),
+    left: nearest_aim(F64(degree) - sliver_margin, sliver_length),
+    right: nearest_aim(F64(degree) + sliver_margin, sliver_length),
   })
 }
 

@@ -1,6 +1,6 @@
 import ./helpers { at }
 
-fn toward(bearing: F64) -> Vector { shots.nearest_aim(bearing, 1_000_000_000_000) }
+fn toward(bearing: F64) -> Vector { nearest_aim(bearing, 1_000_000_000_000) }
 
 fn setting_between(leftmost: Vector, aim: Vector, rightmost: Vector) -> Degree? {
   setting(Setup { camera: at(1, 1), aim, leftmost, rightmost })
