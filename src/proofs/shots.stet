@@ -1,7 +1,7 @@
 // Why trying only the aims at which a pan has to stop misses nothing, and gives the whole pan.
 part of shots
 
-import ../panning
+import ./panning
 
 spec fn Framing.is_left_stop(self, aim: Ray) -> Bool {
   (any arc in @wanted { aim == @lens.left_edge(arc.right.ray()) })

@@ -1,8 +1,8 @@
 // Lemmas about what enters and leaves the frame as the camera pans. In each, `anchor` is a ray that
 // stays in the frame, which keeps the pan under half a turn.
-import ./angles { Arc }
-import ./lens { Lens }
-import ./rays { Ray, along, five_rays, four_rays, swing }
+import ../angles { Arc }
+import ../lens { Lens }
+import ../rays { Ray, along, five_rays, four_rays, swing }
 
 // The middle aim sees whatever both of the others do, and nothing that neither does.
 pub spec fn is_intermediate(optics: Lens, first: Ray, middle: Ray, last: Ray) -> Bool {
