@@ -66,8 +66,8 @@ fn count_positions(location: Location, shot: Shot, half: Half?) -> Size {
   proved require shot.is_cast_from(location.room)
   claim result == positions_in(location.room, shot, half)
 
-  location.views.count(view => {
-    is_allowed = if half is some(kept) { kept.has(view.camera) } else { true }
-    is_allowed and shot.seek(view) is :usable(_)
+  location.vantages.count(vantage => {
+    is_allowed = if half is some(kept) { kept.has(vantage.camera) } else { true }
+    is_allowed and shot.seek(vantage) is :usable(_)
   })
 }

@@ -3,7 +3,7 @@ import ./axis { Half }
 import ./floor { Floor, Point }
 import ./rays { Ray }
 import ./shots { Setup, Shot }
-import ./sight { Location, View }
+import ./sight { Location }
 
 pub data Coverage {
   shot: Shot,
@@ -84,11 +84,11 @@ fn usable_setups(shot: Shot, location: Location) -> List<Setup> {
   claim result.map(setup => setup.camera) == positions(location.room, shot)
 
   var setups = List<Setup>()
-  for index, view in location.views {
+  for index, vantage in location.vantages {
     invariant setups.map(setup => setup.camera)
       == location.room.free[..index].filter(point => is_position(location.room, shot, point))
 
-    if shot.seek(view) is :usable(setup) { setups.push(setup) }
+    if shot.seek(vantage) is :usable(setup) { setups.push(setup) }
   }
 
   setups

@@ -5,7 +5,7 @@ import ./coverage { Coverage }
 import ./floor { Floor }
 import ./scene { Conversation, Scene, Sequence }
 import ./shots { Shot }
-import ./sight { Location, View }
+import ./sight { Location, Vantage }
 import ./spots { Spot }
 
 // The half of the floor that a named conversation is shot from.
@@ -42,8 +42,8 @@ pub fn make(given: Scene) -> Plan {
     }
   }
 
-  // Views are most of the work, so more shots and conversations mustn't need more of them.
-  claim View.new.calls.size <= given.room.free.size
+  // Vantages are most of the work, so more shots and conversations mustn't need more of them.
+  claim Vantage.new.calls.size <= given.room.free.size
 
   location = Location(given.room)
   sections = given.sequences.map(sequence => plan_sequence(sequence, location))

@@ -7,7 +7,7 @@ import ./floor { Actor, Floor, Point }
 import ./maps
 import ./plan { Plan, Section, Staging }
 import ./shots { Setup, Shot }
-import ./sight { View }
+import ./sight { Vantage }
 import ./spots { Spot }
 import ./tripod
 
@@ -41,11 +41,11 @@ pub fn one_point(room: Floor, planned: Plan, camera: Point, unit: AimUnit) -> Te
   require room.free.has(camera)
   claim terminates
 
-  view = View(room, camera)
+  vantage = Vantage(room, camera)
   var rows = List<List<Text>>()
   for section in planned.sections {
     for found in section.coverages {
-      rows.push(shot_row(found.shot, section, camera, verdict(found, view, unit)))
+      rows.push(shot_row(found.shot, section, camera, verdict(found, vantage, unit)))
     }
   }
 
@@ -53,9 +53,9 @@ pub fn one_point(room: Floor, planned: Plan, camera: Point, unit: AimUnit) -> Te
 }
 
 // An aim only ever comes from the plan, so this offers nothing that the maps don't.
-fn verdict(found: Coverage, view: View, unit: AimUnit) -> Text {
-  if found.setup_at(view.camera) is some(setup) { return instructions(found.shot, setup, unit) }
-  match found.shot.seek(view) {
+fn verdict(found: Coverage, vantage: Vantage, unit: AimUnit) -> Text {
+  if found.setup_at(vantage.camera) is some(setup) { return instructions(found.shot, setup, unit) }
+  match found.shot.seek(vantage) {
     :usable(_) => "no: across the line"
     :obstructed(actor) => "no: {actor.letter} is obstructed"
     :too_tight => "no: the lens is too narrow"

@@ -7,7 +7,7 @@ import ./floor { Actor, Floor, Point }
 import ./lens { Lens }
 import ./picture { Picture, SizeRange }
 import ./rays { Ray, swing }
-import ./sight { View }
+import ./sight { Vantage }
 
 pub data Shot {
   name: Text,
@@ -85,28 +85,30 @@ spec fn leaves_out(optics: Lens, walls: [Point], camera: Point, aim: Ray, stand:
   }
 }
 
-pub fn Shot.seek(self, view: View) -> Outcome {
+pub fn Shot.seek(self, vantage: Vantage) -> Outcome {
   claim if result is :usable(setup) {
-    setup.camera == view.camera and @is_served_by(view.room, setup)
+    setup.camera == vantage.camera and @is_served_by(vantage.room, setup)
   }
 
   // It only gives up if the point lacks a view or the size, or no aim at all would work.
   claim every aim: Ray {
-    if @is_cast_from(view.room)
-        and @is_suited_to(view.camera)
-        and @works(view.room, view.camera, aim) {
+    if @is_cast_from(vantage.room)
+        and @is_suited_to(vantage.camera)
+        and @works(vantage.room, vantage.camera, aim) {
       result is :usable(_)
     }
   }
 
-  if @actors.first_where(actor => not view.clear_marks.has(actor.mark)) is some(hidden) {
+  if @actors.first_where(actor => not vantage.clear_marks.has(actor.mark)) is some(hidden) {
     return :obstructed(hidden)
   }
 
-  wanted = @actors.map(actor => sight.outline(view.camera, actor.mark))
-  framing = Framing { lens: @lens, wanted, unwanted: view.equipment }
-  prove every aim: Ray { framing.fits(aim) == @works(view.room, view.camera, aim) } by {
-    fitting_is_working(self, view, framing, aim)
+  wanted = @actors.map(actor => sight.outline(vantage.camera, actor.mark))
+  framing = Framing { lens: @lens, wanted, unwanted: vantage.equipment }
+  prove every aim: Ray {
+    framing.fits(aim) == @works(vantage.room, vantage.camera, aim)
+  } by {
+    fitting_is_working(self, vantage, framing, aim)
   }
 
   leftmost = framing.leftmost_aim() else {
@@ -114,12 +116,12 @@ pub fn Shot.seek(self, view: View) -> Outcome {
     return if actors_alone.leftmost_aim() is none { :too_tight } else { :shows_equipment }
   }
 
-  if @views.first_where(asked => not asked.is_seen_from(view.camera)) is some(missed) {
+  if @views.first_where(asked => not asked.is_seen_from(vantage.camera)) is some(missed) {
     return :lacks_view(missed)
   }
 
   if @size is some(size) {
-    shown = @picture_from(view.camera)
+    shown = @picture_from(vantage.camera)
     if shown.is_narrower_than(size.least) { return :too_close }
     if shown.is_wider_than(size.most) { return :too_far }
   }
@@ -127,7 +129,7 @@ pub fn Shot.seek(self, view: View) -> Outcome {
   rightmost = framing.rightmost_aim() else panic("a range of aims has two ends")
   proof pan_is_exact(framing, leftmost.ray(), rightmost.ray())
   :usable(Setup {
-    camera: view.camera,
+    camera: vantage.camera,
     aim: framing.central_aim(leftmost, rightmost),
     leftmost,
     rightmost,

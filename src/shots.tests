@@ -7,7 +7,7 @@ import ./ray_caster { Panorama }
 fn outcome(ratio: Str, camera: Point, rows: [Str]) -> Outcome {
   room = floor_of(rows)
   optics = lens.parse(ratio)
-  Shot { name: "test", lens: optics, actors: room.actors }.seek(View(room, camera))
+  Shot { name: "test", lens: optics, actors: room.actors }.seek(Vantage(room, camera))
 }
 
 test "a lone actor is centered" {
@@ -60,7 +60,7 @@ test "the aims that are found are just those that a ray caster accepts" (seed: u
 
   for camera in room.free {
     panorama = Panorama(rows, camera.column, camera.row)
-    found = shot.seek(View(room, camera))
+    found = shot.seek(Vantage(room, camera))
     for bearing in panorama.bearings_to_try(half_lens) {
       is_offered = found is :usable(setup) and pans_through(setup, bearing)
       expect is_offered == panorama.works(letters, half_lens, bearing)

@@ -57,8 +57,9 @@ pub spec fn reveals(walls: [Point], camera: Point, ray: Ray, stand: Point) -> Bo
   enters(camera, ray, stand) and every wall in walls { not blocks(wall, camera, ray, stand) }
 }
 
-// This doesn't depend on the lens, so it's worked out once for all the shots.
-pub type View {
+// All that can be seen from one point. It doesn't depend on the lens, so it's worked out once for
+// all the shots.
+pub type Vantage {
   pub readonly room: read Floor,
   pub readonly camera: Point,
   pub readonly clear_marks: List<Point>,
@@ -89,34 +90,34 @@ pub spec fn is_exposed(walls: [Point], camera: Point, stand: Point, arc: Arc) ->
   }
 }
 
-pub fn View.new(room: Floor, camera: Point) -> View {
+pub fn Vantage.new(room: Floor, camera: Point) -> Vantage {
   proved require room.free.has(camera)
   claim result.room == room and result.camera == camera
 
   marks = room.actors.map(actor => actor.mark)
-  View {
+  Vantage {
     room,
     camera,
-    clear_marks: marks.filter(mark => has_clear_view(room, camera, mark)),
+    clear_marks: marks.filter(mark => is_in_the_clear(room, camera, mark)),
     equipment: room.stands.filter_map(stand => exposed_part(room.walls, camera, stand)),
   }
 }
 
-// A floor, with the view from each of its free points.
-pub type Location { pub readonly room: read Floor, pub readonly views: List<View> }
-  claim every view in @views { view.room == @room }
+// A floor, with the vantage from each of its free points.
+pub type Location { pub readonly room: read Floor, pub readonly vantages: List<Vantage> }
+  claim every vantage in @vantages { vantage.room == @room }
   claim every point in @room.free {
-    any view in @views { view.camera == point }
+    any vantage in @vantages { vantage.camera == point }
   }
-  claim @views.map(view => view.camera) == @room.free
+  claim @vantages.map(vantage => vantage.camera) == @room.free
 
 pub fn Location.new(room: Floor) -> Location {
   claim result.room == room
 
-  Location { room, views: room.free.map(camera => View(room, camera)) }
+  Location { room, vantages: room.free.map(camera => Vantage(room, camera)) }
 }
 
-fn has_clear_view(room: Floor, camera: Point, mark: Point) -> Bool {
+fn is_in_the_clear(room: Floor, camera: Point, mark: Point) -> Bool {
   claim result == is_unobstructed(room, camera, mark)
 
   not room.walls.any(wall => obstructs(wall, camera, mark))

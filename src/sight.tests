@@ -3,12 +3,12 @@ import ./helpers { at, floor_of }
 // In these tests the camera is in the top left corner.
 fn clear_marks(rows: [Str]) -> List<Point> {
   room = floor_of(rows)
-  View(room, at(1, 1)).clear_marks
+  Vantage(room, at(1, 1)).clear_marks
 }
 
 fn equipment(rows: [Str]) -> List<Arc> {
   room = floor_of(rows)
-  View(room, at(1, 1)).equipment
+  Vantage(room, at(1, 1)).equipment
 }
 
 test "walls, stands and other actors obstruct an actor, and furniture doesn't" {

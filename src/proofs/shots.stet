@@ -106,18 +106,19 @@ spec fn Framing.panned_left(self, aim: Ray) -> Ray {
   stop
 }
 
-proof fn fitting_is_working(shot: Shot, view: View, framing: Framing, aim: Ray) {
-  require framing.lens == shot.lens, framing.unwanted == view.equipment
+proof fn fitting_is_working(shot: Shot, vantage: Vantage, framing: Framing, aim: Ray) {
+  require framing.lens == shot.lens, framing.unwanted == vantage.equipment
   require framing.wanted.size == shot.actors.size
   require every index, actor in shot.actors {
-    view.clear_marks.has(actor.mark) and every ray: Ray {
-      framing.wanted[index].surrounds(ray) == sight.enters(view.camera, ray, actor.mark)
+    vantage.clear_marks.has(actor.mark) and every ray: Ray {
+      framing.wanted[index].surrounds(ray) == sight.enters(vantage.camera, ray, actor.mark)
     }
   }
 
-  claim framing.fits(aim) == shot.works(view.room, view.camera, aim)
+  claim framing.fits(aim) == shot.works(vantage.room, vantage.camera, aim)
 
   prove every index, actor in shot.actors {
-    shot.lens.shows(aim, framing.wanted[index]) == frames(shot.lens, view.camera, aim, actor.mark)
+    shot.lens.shows(aim, framing.wanted[index])
+      == frames(shot.lens, vantage.camera, aim, actor.mark)
   }
 }
