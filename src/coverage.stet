@@ -36,34 +36,37 @@ pub spec fn Coverage.offers(self, point: Point) -> Bool {
   any setup in @setups { setup.camera == point }
 }
 
-// It offers just the positions that are in the half, if there is one, and lists just the others as
-// across the line.
+// The shot's positions in the half that it's kept to, if there is one, in the floor's order.
+pub spec fn positions(room: Floor, shot: Shot, half: Half?) -> [Point] {
+  opaque
+  room.free.filter(point => is_position(room, shot, point) and is_allowed(half, point))
+}
+
+// The points that only the line rules out.
+pub spec fn positions_across(room: Floor, shot: Shot, half: Half?) -> [Point] {
+  opaque
+  room.free.filter(point => is_position(room, shot, point) and not is_allowed(half, point))
+}
+
+spec fn is_allowed(half: Half?, point: Point) -> Bool {
+  if half is some(kept) { kept.holds(point) } else { true }
+}
+
+// Its two lists are just those two. So no point is missing or extra, and their sizes are the
+// counts.
 pub spec fn Coverage.is_exact(self, room: Floor, half: Half?) -> Bool {
-  every point: Point {
-    is_allowed = if half is some(kept) { kept.holds(point) } else { true }
-    @offers(point) == (is_position(room, @shot, point) and is_allowed)
-      and @across_the_line.has(point) == (is_position(room, @shot, point) and not is_allowed)
-  }
+  opaque
+  @setups.map(setup => setup.camera) == positions(room, @shot, half)
+    and @across_the_line == positions_across(room, @shot, half)
 }
 
-spec fn positions(room: Floor, shot: Shot) -> [Point] {
-  room.free.filter(point => is_position(room, shot, point))
-}
+// What that means for any one point.
+pub proof fn misses_no_point(found: Coverage, room: Floor, half: Half?, point: Point) {
+  require found.is_exact(room, half)
 
-// How many free points only the line rules out.
-pub spec fn positions_across(room: Floor, shot: Shot, half: Half?) -> Int {
-  kept = half else return 0
-  positions(room, shot).filter(point => not kept.holds(point)).size
-}
-
-// No point is listed twice as across the line, so the list's size is their number.
-pub spec fn Coverage.is_counted(self, room: Floor, half: Half?) -> Bool {
-  @across_the_line.size == positions_across(room, @shot, half)
-}
-
-// It has one setup for each position, in the floor's order.
-pub spec fn Coverage.lists_each_position(self, room: Floor) -> Bool {
-  @setups.map(setup => setup.camera) == positions(room, @shot)
+  spec works = is_position(room, found.shot, point)
+  claim found.offers(point) == (works and is_allowed(half, point))
+  claim found.across_the_line.has(point) == (works and not is_allowed(half, point))
 }
 
 // Tries each shot from each free point.
@@ -71,9 +74,6 @@ pub fn survey(location: Location, wanted: [Shot]) -> List<Coverage> {
   proved require every shot in wanted { shot.is_cast_from(location.room) }
   claim are_sound(location.room, wanted, result)
   claim every found in result { found.is_exact(location.room, none) }
-  claim every found in result {
-    found.lists_each_position(location.room) and found.is_counted(location.room, none)
-  }
 
   wanted.map(shot => Coverage { shot, setups: usable_setups(shot, location) })
 }
@@ -81,7 +81,7 @@ pub fn survey(location: Location, wanted: [Shot]) -> List<Coverage> {
 fn usable_setups(shot: Shot, location: Location) -> List<Setup> {
   proved require shot.is_cast_from(location.room)
   claim every setup in result { is_sound(location.room, shot, setup) }
-  claim result.map(setup => setup.camera) == positions(location.room, shot)
+  claim result.map(setup => setup.camera) == positions(location.room, shot, none)
 
   var setups = List<Setup>()
   for index, vantage in location.vantages {
@@ -103,10 +103,8 @@ pub fn Coverage.kept_to(self, half: Half) -> Coverage {
 
   claim every room: Floor {
     if @is_exact(room, none) { result.is_exact(room, half) }
-  }
-
-  claim every room: Floor {
-    if @lists_each_position(room) { result.is_counted(room, half) }
+  } by {
+    line_divides(room, @shot, half)
   }
 
   Coverage {
@@ -114,6 +112,30 @@ pub fn Coverage.kept_to(self, half: Half) -> Coverage {
     setups: @setups.filter(setup => half.has(setup.camera)),
     across_the_line: @setups.map(setup => setup.camera).filter(camera => not half.has(camera)),
   }
+}
+
+proof fn line_divides(room: Floor, shot: Shot, half: Half) {
+  spec anywhere = positions(room, shot, none)
+  claim positions(room, shot, half) == anywhere.filter(point => half.holds(point))
+  claim positions_across(room, shot, half) == anywhere.filter(point => not half.holds(point))
+
+  filters_combine(
+    room.free,
+    point => is_position(room, shot, point) and is_allowed(none, point),
+    point => half.holds(point),
+  )
+  filters_combine(
+    room.free,
+    point => is_position(room, shot, point) and is_allowed(none, point),
+    point => not half.holds(point),
+  )
+}
+
+proof fn filters_combine(points: [Point], first: fn(Point) -> Bool, second: fn(Point) -> Bool) {
+  claim points.filter(first).filter(second)
+    == points.filter(point => first(point) and second(point))
+
+  if points.size > 0 { filters_combine(points[..points.size - 1], first, second) }
 }
 
 pub fn Coverage.setup_at(self, camera: Point) -> Setup? {

@@ -47,6 +47,10 @@ pub fn make(given: Scene) -> Plan {
 
   location = Location(given.room)
   sections = given.sequences.map(sequence => plan_sequence(sequence, location))
+  prove every section in sections {
+    every found in section.coverages { found.is_exact(location.room, section.staging?.half) }
+  }
+
   Plan {
     sections,
     spots: spots.group(sections.flat_map(section => section.coverages)),
@@ -78,7 +82,6 @@ spec fn all_coverages(sections: [Section]) -> [Coverage] {
 spec fn serves(section: Section, sequence: Sequence, room: Floor) -> Bool {
   coverage.are_sound(room, sequence.shots, section.coverages)
     and (every found in section.coverages { found.is_exact(room, section.staging?.half) })
-    and (every found in section.coverages { found.is_counted(room, section.staging?.half) })
     and if sequence.conversation is some(conversation) {
       keeps_to_one_side(section, conversation) and is_staged(section, conversation)
     } else {

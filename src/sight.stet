@@ -106,9 +106,6 @@ pub fn Vantage.new(room: Floor, camera: Point) -> Vantage {
 // A floor, with the vantage from each of its free points.
 pub type Location { pub readonly room: read Floor, pub readonly vantages: List<Vantage> }
   claim every vantage in @vantages { vantage.room == @room }
-  claim every point in @room.free {
-    any vantage in @vantages { vantage.camera == point }
-  }
   claim @vantages.map(vantage => vantage.camera) == @room.free
 
 pub fn Location.new(room: Floor) -> Location {
