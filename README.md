@@ -1,15 +1,33 @@
 # camera-spots
 
-Finds where a camera can stand so that a shot includes its actors, with the views and at the size
-that you ask for, leaves out the equipment and stays on one side of the action. It maps each shot's
-positions, and groups the shots that can be taken from the same spot.
+This command tells a small film crew where the camera can stand in a cramped location. You give it a
+floor plan, with the actors' marks and the equipment, and a list of shots. It finds the points from
+which each shot includes its actors, leaves out the equipment and stays on one side of the action.
+Then it groups the shots that can be taken from the same spot, so that you move the camera less.
+
+## A first run
+
+In examples/kitchen.scene, Ann and Ben talk across a table, and the crew wants a master of both and a
+single of each. From the top of this project, build the command and run it on that scene:
 
     stet build -o tmp/camera-spots
     tmp/camera-spots examples/kitchen.scene
 
-It exits with 1 if some shot has no position, and with 2 if the scene or the command line is wrong.
-If the report can't be written, it says so and exits with 101, or quietly with 141 for a closed pipe.
-Give `-` in place of a file to read the scene from standard input.
+It prints a map of each shot's positions and one of the camera's spots, and ends with these lines:
+
+    Spot 1 at 4,5
+      master  right  aim 7 east, 6 north (pan 40.7° to 53.9°)
+      ben     right  aim 5 east, 1 north (pan 73.7° to 86.7°), 2.6 squares wide
+
+    Spot 2 at 9,4
+      ann  neutral  aim 21 west, 1 south (pan 266.2° to 269.3°), 1.7 squares wide
+
+So you take the master and Ben's single from column 4, row 5 of the plan, and then move once for Ann's.
+
+To read the scene from standard input, give `-` in place of a file. The command exits with 0 if every
+shot has a position, with 1 if some shot has none, and with 2 if the scene or the command line is
+wrong. If the report can't be written, it says so and exits with 101, or quietly with 141 for a closed
+pipe.
 
 ## Writing a scene
 
@@ -93,18 +111,11 @@ Each shot gets a map:
 The shot works from each `o`. It would work from an `x` too, but that's across the line. A free point
 exactly on the line is neutral, and is `n` if the shot works there and `:` if it doesn't.
 
-Then comes a map of the camera's spots, and the shots to take from each:
+Then comes a map of the camera's spots, and a list for each, like those in the first run. Each spot
+has a shot that can't be taken from any of the others, and each shot is listed under the first spot
+that it can be taken from. The grouping doesn't always find the fewest spots possible.
 
-    Spot 1 at 4,5
-      master  right  aim 7 east, 6 north (pan 40.7° to 53.9°)
-      ben     right  aim 5 east, 1 north (pan 73.7° to 86.7°), 2.6 squares wide
-
-    Spot 2 at 9,4
-      ann  neutral  aim 21 west, 1 south (pan 266.2° to 269.3°), 1.7 squares wide
-
-Each spot has a shot that can't be taken from any of the others, and each shot is listed under the
-first spot that it can be taken from.
-
+A shot's line gives its name, the side of the conversation that the spot is on, and how to aim.
 A point is a column and a row. `aim 7 east, 6 north` means toward the point that's so many squares
 from the camera. `pan` gives the bearings, clockwise from north, between which the shot still works.
 A shot that has a size also gets its picture's width, to the nearest tenth, with halves rounded up.
@@ -146,17 +157,21 @@ aim is just under 74.5°, and `shot ben 36:200 B` from 3,7:
       ann  -  aim 75° (pan 74.1° to 75.0°)
       ben  -  aim 30 east, 13 north (pan 66.5° to 66.8°)
 
-## What's proved and what's tested
+## What's proved
 
 A *setup* is a point, an aim and a pan that's offered for a shot, and the *plan* is all the setups,
 sides and spots, before they're printed. An aim *works* if each required actor's whole square is in
 the frame with no wall, stand or other actor in front, and no part of a stand's square is in the
-frame unless a wall hides it. These are proved of the plan for any scene:
+frame unless a wall hides it.
+
+The proofs stop at text, both coming in and going out. They go by the shots, facings and sides as
+they were read, and the next section lists what they leave to the tests.
+
+These are proved of the plan, for any scene:
 
 - Every setup is on free floor, and its aim works.
-- Every setup has each view and the size that its shot asks for. Which way each actor faces for a
-  shot, given the lines above it, is only tested.
-- Every aim in a setup's exact pan works, and none outside it does. The printed pan is rounded inward.
+- Every setup has each view and the size that its shot asks for.
+- Every aim in a setup's exact pan works, and none outside it does.
 - No position is missed. If a free point on an allowed side has the shot's views and size, and any aim
   works from it, the shot has a setup there. A point counts as across the line just when its side is
   all that rules it out.
@@ -167,54 +182,74 @@ frame unless a wall hides it. These are proved of the plan for any scene:
 - Each shot that has a position is in exactly one group, with one of its own setups at that spot.
 - No spot is needless: each has a shot that can be taken from no other listed spot.
 - Each shot is at the first of the listed spots from which it can be taken.
-- Each count of the positions that a shot would have without its views or its size is exact, for the
-  side that the plan uses. Each count across the line is exactly the points that only the line rules
-  out. That each shot with no position gets the counts it should is only tested.
+- Each count that's given of the positions that a shot would have without its views or its size is
+  exact, for the side that the plan uses. Each count across the line is exactly the points that only
+  the line rules out.
 
-These are proved of the steps before and after the plan:
+These are proved of reading a scene:
 
 - In a scene that's accepted, the free points, walls, stands and marks are just those in the rows
   that were read. Each actor and speaker has a mark there. No two shots share a name, and no two
-  conversations do. That both ways of typing an accent make one name is only tested.
+  conversations do.
 - In a scene that's accepted, no blank line has a row above it and another below it.
-- A `shot` line whose ratio is a lone number above 4 is refused. Reading the number, the message, and
-  that this ends the command with no plan are only tested.
+- A `shot` line whose ratio is read as a lone number above 4 is refused.
 - A `face` line changes no conversation or shot that's been read, and begins no new one.
-- No conversation undoes an actor's latest `face` line until there's a shot below it. Reading which
-  way the line points, and that a conversation that undoes none is accepted, are only tested.
+- No conversation undoes the facing that was read from an actor's latest `face` line until there's a
+  shot below it.
+
+These are proved of the steps after the plan:
+
 - For a given lens, point and mark, the picture's width is right to the nearest tenth, with halves
   rounded up.
-- With `--degrees`, each whole degree is checked against the pan before it's offered, and one that
-  passes works. Turning a degree into a direction on the floor, for that check, is only tested.
+- With `--degrees`, the direction that stands for each whole degree is checked against the pan before
+  the degree is offered, and one that passes works.
 - For a given line, a point's label is `neutral` just when it's exactly on the line, and is
   otherwise the side that it's on. For a given shot and line, each point gets the `o`, `n`, `:` or
   `x` that the legend says, or none.
 - Once there's a plan, the command exits with 0 or 1 only if its write to standard output succeeded.
 
-The proofs stop at text, both coming in and going out. These are only tested:
-
-- That a valid scene is accepted, and that its rows, shots, ratios, sides, facings, views and sizes
-  are the ones you wrote.
-- Printing the report: which line it uses for each shot, the count of positions, the layout of the
-  maps, the words for an aim and its width, and turning a pan into degrees.
-- That `--degrees` prints the nearest whole degree that works, whenever there is one, and changes
-  nothing else.
-- What `--at` prints, and the rest of the exit code's rules.
-- Which side, spots and aim are preferred, which spots are dropped, and the order of the spots and
-  their shots. The grouping doesn't always find the fewest spots possible.
-
-For those, the command is run on random scenes, and what it prints is compared with an independent
-ray caster. That also tests what the proofs take a ray, a square and a frame to be. The scenes have
-floors of up to 16 by 13, up to three conversations with and without a given side, and shots outside
-them, with and without `face` lines, views and sizes. Each is run with and without `--degrees`.
-Comments, blank lines, line endings, `face` lines above conversations, decimal ratios and sizes,
-keywords with capitals and the dropping of spots have random tests of their own. Other mistakes in a
-scene, and large floors, have fixed cases. The example's shots are tried in random rooms, and the
-sample reports above are compared with what's printed.
-
 Reading a scene, planning it and putting the plan into words are proved to finish, but they could
 finish by stopping with an internal error. For example, it's checked on every run, and not proved,
 that no number overflows and that each pan has both its ends.
+
+## What's only tested
+
+In reading a scene, these are only tested:
+
+- A valid scene is accepted, and so is a conversation that undoes no `face` line.
+- Its rows, shots, ratios, sides, views and sizes are the ones that you wrote.
+- A `face` line points the way that you wrote, and each actor faces the right way for a shot, given
+  the lines above it.
+- Both ways of typing an accent make one name.
+- A lone number is read correctly, and one above 4 gets its message and ends the command with no plan.
+
+In the plan, these are only tested:
+
+- The right side, spots and aim are preferred, the right spots are dropped, and the spots and their
+  shots come in the right order.
+- Each shot that has no position gets the counts that it should.
+- A ray, a square and a frame are what the proofs take them to be.
+
+In what's printed, these are only tested:
+
+- The report uses the right line for each shot, and has the right count of positions, layout of the
+  maps, and words for an aim and its width.
+- A pan is turned into degrees correctly, and rounded inward.
+- `--degrees` turns each degree into the right direction on the floor, prints the nearest whole degree
+  that works whenever there is one, and changes nothing else.
+- `--at` prints the right aims and reasons, and the exit code follows the rest of its rules.
+
+The main tests run the command on random scenes, and compare what it prints with an independent ray
+caster. The scenes have floors from 3 by 3 to 16 by 13, up to three conversations with and without a
+given side, and shots outside them, with and without `face` lines, views and sizes. Each is run with
+and without `--degrees`. Comments, blank lines, line endings, `face` lines above conversations, decimal
+ratios and sizes, keywords with capitals and the dropping of spots have random tests of their own.
+Other mistakes in a scene, and large floors, have fixed cases. The example's shots are tried in random
+rooms, and the sample reports above are compared with what's printed.
+
+To check the proofs, run `stet prove --thorough`, and for the tests, `stet test --thorough --scripts`.
+
+## How long it takes
 
 A floor of 100 by 100 squares with a wall around it, 20 stands and 40 shots takes a second or two,
 however many conversations it has. One of 300 by 300 takes about 20 times as long, and half a

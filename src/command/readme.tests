@@ -1,5 +1,5 @@
 // The samples in README.md are true.
-import server/scenarios { run_command }
+import server/scenarios { run_command, write_file }
 import ./harness { example, kitchen, with_tool }
 
 const readme: [u8] = embed "../../README.md"
@@ -12,6 +12,18 @@ fn samples(heading: Str) -> List<Text> {
     .split_text("\n\n")
     .filter(paragraph => paragraph.starts_with("    "))
     .map(paragraph => paragraph.lines().map(line => line[4..]).join("\n"))
+}
+
+test "README.md's first run ends with the spots that it shows" with scenarios {
+  shown = samples("A first run")
+  expect shown[0] == "stet build -o tmp/camera-spots\ntmp/camera-spots examples/kitchen.scene"
+  with_tool(() => {
+    write_file("examples/kitchen.scene", example)
+    ran = run_command("examples/kitchen.scene")
+    expect ran.exit_code == 0
+    expect ran.stdout.cut_text("\n\nSpot ").1.map(rest => "Spot {rest}")
+      == "{shown[1..].join("\n\n")}\n"
+  })
 }
 
 test "README.md shows the example as it is, and reports as they're printed" with scenarios {
