@@ -1,4 +1,6 @@
 // All the positions from which one shot can be taken.
+part proofs/coverage
+
 import ./axis { Half }
 import ./floor { Floor, Point }
 import ./rays { Ray }
@@ -52,15 +54,15 @@ spec fn is_allowed(half: Half?, point: Point) -> Bool {
   if half is some(kept) { kept.holds(point) } else { true }
 }
 
-// Its two lists are just those two. So no point is missing or extra, and their sizes are the
-// counts.
+// It has one setup for each of `positions`, and lists just `positions_across` as across the line.
+// So the sizes of its lists are the counts that the report gives.
 pub spec fn Coverage.is_exact(self, room: Floor, half: Half?) -> Bool {
   opaque
   @setups.map(setup => setup.camera) == positions(room, @shot, half)
     and @across_the_line == positions_across(room, @shot, half)
 }
 
-// What that means for any one point.
+// It follows that no point is left out of either list, or put in the wrong one.
 pub proof fn misses_no_point(found: Coverage, room: Floor, half: Half?, point: Point) {
   require found.is_exact(room, half)
 
@@ -112,30 +114,6 @@ pub fn Coverage.kept_to(self, half: Half) -> Coverage {
     setups: @setups.filter(setup => half.has(setup.camera)),
     across_the_line: @setups.map(setup => setup.camera).filter(camera => not half.has(camera)),
   }
-}
-
-proof fn line_divides(room: Floor, shot: Shot, half: Half) {
-  spec anywhere = positions(room, shot, none)
-  claim positions(room, shot, half) == anywhere.filter(point => half.holds(point))
-  claim positions_across(room, shot, half) == anywhere.filter(point => not half.holds(point))
-
-  filters_combine(
-    room.free,
-    point => is_position(room, shot, point) and is_allowed(none, point),
-    point => half.holds(point),
-  )
-  filters_combine(
-    room.free,
-    point => is_position(room, shot, point) and is_allowed(none, point),
-    point => not half.holds(point),
-  )
-}
-
-proof fn filters_combine(points: [Point], first: fn(Point) -> Bool, second: fn(Point) -> Bool) {
-  claim points.filter(first).filter(second)
-    == points.filter(point => first(point) and second(point))
-
-  if points.size > 0 { filters_combine(points[..points.size - 1], first, second) }
 }
 
 pub fn Coverage.setup_at(self, camera: Point) -> Setup? {
